@@ -1,0 +1,209 @@
+// The released sums, as equations over the records. Records that every release has treated alike
+// share a group, so the algebra needs one unknown for each group and not for each record.
+import ./selection { Selection, is_rising }
+
+part proofs/groups
+
+// `releases` lists the releases that include this group's records. They're numbered from 0.
+pub data Group { size: Size, releases: List<Size> }
+
+pub type Groups {
+  pub readonly all: List<Group>,
+  pub readonly group_of: List<Size>,
+  pub readonly release_count: Size,
+}
+  claim every group in @group_of { group < @all.size }
+  claim every at, group in @all { group.size > 0 and group.size == @group_of.count_of(at) }
+  claim every group in @all {
+    every release in group.releases { release < @release_count }
+  }
+
+// How many times a release counts a record's amount.
+pub spec fn Groups.coefficient(self, release: Size, record: Int) -> Int {
+  require 0 <= record < @group_of.size
+
+  @all[@group_of[record]].releases.count_of(release)
+}
+
+// Whether a release counts each selected record once, and no other record.
+pub spec fn Groups.is_sum_of(self, release: Size, selection: Selection) -> Bool {
+  every record in 0..@group_of.size {
+    @coefficient(release, record) == if selection.records.has(record) { 1 } else { 0 }
+  }
+}
+
+// Whether these are the equations of `earlier`, followed by one for the sum of `selection`.
+pub spec fn Groups.follows(self, earlier: Groups, selection: Selection) -> Bool {
+  @group_of.size == earlier.group_of.size
+    and @release_count == earlier.release_count + 1
+    and @is_sum_of(earlier.release_count, selection)
+    and every release in 0..earlier.release_count {
+      every record in 0..@group_of.size {
+        @coefficient(release, record) == earlier.coefficient(release, record)
+      }
+    }
+}
+
+pub fn Groups.new(record_count: Size) -> Groups {
+  require record_count > 0
+  claim result.group_of.size == record_count and result.release_count == 0
+
+  Groups {
+    all: [Group { size: record_count, releases: [] }],
+    group_of: List<Size>.filled(record_count, 0),
+    release_count: 0,
+  }
+}
+
+// Adds the equation for the sum of `selection`, and splits each group that it only partly selects.
+pub fn Groups.add(edit self, selection: Selection) {
+  require selection.record_count == @group_of.size
+  claim @follows(old self, selection)
+
+  spec earlier = self
+  counts = @count_selected(selection)
+  homes = split(edit @all, counts, @release_count)
+  move_records(edit @group_of, selection.records, homes)
+  prove every record in 0..@group_of.size {
+    @all[@group_of[record]].releases
+      == if selection.records.has(record) {
+        earlier.all[earlier.group_of[record]].releases + [@release_count]
+      } else {
+        earlier.all[earlier.group_of[record]].releases
+      }
+  }
+
+  @release_count += 1
+}
+
+// Returns the release that summed exactly these records, if there is one.
+pub fn Groups.find_release(self, selection: Selection) -> Size? {
+  require selection.record_count == @group_of.size
+  claim if result is some(release) { release < @release_count and @is_sum_of(release, selection) }
+
+  counts = @count_selected(selection)
+  for release in 0..@release_count {
+    // One selected record rules out most releases, without a look at the other groups.
+    first = selection.records.first().map(record => @group_of[record])
+    if first is some(at) and not @all[at].matches(release, counts[at]) { continue }
+    if every at, group in @all { group.matches(release, counts[at]) } {
+      prove every at in @group_of { @all[at].matches(release, counts[at]) }
+      prove @is_sum_of(release, selection)
+      return release
+    }
+  }
+
+  none
+}
+
+// Whether a release treated this group as a selection of `count` of its records does.
+fn Group.matches(self, release: Size, count: Size) -> Bool {
+  claim if result {
+    (count == 0 and @releases.count_of(release) == 0)
+      or (count == @size and @releases.count_of(release) == 1)
+  }
+
+  times = @releases.count(each => each == release)
+  (count == 0 and times == 0) or (count == @size and times == 1)
+}
+
+// Returns how many of each group's records are selected.
+fn Groups.count_selected(self, selection: Selection) -> List<Size> {
+  require selection.record_count == @group_of.size
+  claim result.size == @all.size
+  claim every group, count in result { count == members(@group_of, selection.records, group) }
+  claim every group, count in result { count <= @all[group].size }
+  claim every record, group in @group_of {
+    if selection.records.has(record) { result[group] > 0 } else { result[group] < @all[group].size }
+  }
+
+  var counts = List<Size>.filled(@all.size, 0)
+  for at, record in selection.records {
+    invariant counts.size == @all.size
+    invariant every group, count in counts {
+      count == members(@group_of, selection.records[..at], group)
+    }
+
+    counts[@group_of[record]] += 1
+  }
+
+  prove every group, count in counts { count <= @all[group].size } by {
+    members_fit(@group_of, selection.records, group, @group_of.size, -1)
+  }
+
+  prove every record, group in @group_of {
+    selection.records.has(record) or counts[group] < @all[group].size
+  } by {
+    members_fit(@group_of, selection.records, group, @group_of.size, record)
+  }
+
+  counts
+}
+
+// Gives `release` to `counts[i]` records of each group i, and returns the group that those records
+// now belong in. That's a new one, unless they're all of group i.
+fn split(edit groups: List<Group>, counts: [Size], release: Size) -> List<Size> {
+  proved require counts.size == groups.size
+  proved require every at, count in counts { count <= groups[at].size }
+  claim result.size == counts.size and groups.size >= counts.size and are_separate(result)
+  claim every at, home in result {
+    is_split(groups, at, home, (old groups)[at], counts[at], release)
+  }
+
+  claim every added in counts.size..groups.size { result.has(added) }
+
+  var homes = List<Size>()
+  for at, count in counts {
+    invariant homes.size == at and groups.size >= counts.size
+    invariant every j in at..counts.size { groups[j] == (old groups)[j] }
+    invariant every j, home in homes { home < groups.size and (home == j or home >= counts.size) }
+    invariant every j in 0..at {
+      every i in 0..j { homes[i] != homes[j] }
+    }
+
+    invariant every j, home in homes {
+      is_split(groups, j, home, (old groups)[j], counts[j], release)
+    }
+
+    invariant every added in counts.size..groups.size { homes.has(added) }
+
+    if count == 0 {
+      homes.push(at)
+    } else if count == groups[at].size {
+      homes.push(at)
+      groups[at].releases.push(release)
+    } else {
+      homes.push(groups.size)
+      groups[at].size -= count
+      groups.push(Group { size: count, releases: groups[at].releases + [release] })
+    }
+  }
+
+  homes
+}
+
+// Moves each of these records from its group i to `homes[i]`.
+fn move_records(edit group_of: List<Size>, records: [Size], homes: [Size]) {
+  proved require is_rising(records), every record in records { record < group_of.size }
+  proved require are_separate(homes), every group in group_of { group < homes.size }
+  claim group_of.size == old group_of.size
+  claim every record, group in old group_of {
+    group_of[record] == if records.has(record) { homes[group] } else { group }
+  }
+
+  claim every group, home in homes { has_moved(old group_of, group_of, records, group, home) }
+
+  for at, record in records {
+    invariant group_of.size == old group_of.size
+    invariant every other, group in old group_of {
+      group_of[other] == if records[..at].has(other) { homes[group] } else { group }
+    }
+
+    invariant every group, home in homes {
+      has_moved(old group_of, group_of, records[..at], group, home)
+    }
+
+    prove group_of[record] == (old group_of)[record]
+    group_of[record] = homes[group_of[record]]
+  }
+}

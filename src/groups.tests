@@ -1,0 +1,30 @@
+test "a release splits only the groups that it partly selects" {
+  var groups = Groups.new(4)
+  groups.add(Selection.of([true, true, false, false]))
+  groups.add(Selection.of([true, true, true, false]))
+
+  expect groups.group_of == [1, 1, 2, 0]
+  expect groups.all == [
+    Group { size: 1, releases: [] },
+    Group { size: 2, releases: [0, 1] },
+    Group { size: 1, releases: [1] },
+  ]
+}
+
+test "records share a group exactly when every release treated them alike" (rows: List<[Bool; 6]>) {
+  var groups = Groups.new(6)
+  for row in rows { groups.add(Selection.of(row)) }
+
+  for a in 0..6 {
+    for b in 0..6 {
+      expect (groups.group_of[a] == groups.group_of[b]) == rows.all(row => row[a] == row[b])
+    }
+  }
+}
+
+test "a selection that was released is found again" (rows: List<[Bool; 3]>, asked: [Bool; 3]) {
+  var groups = Groups.new(3)
+  for row in rows { groups.add(Selection.of(row)) }
+
+  expect groups.find_release(Selection.of(asked)) == rows.find(asked)
+}

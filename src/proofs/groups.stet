@@ -1,0 +1,60 @@
+// The terms and the lemma that show that splitting groups keeps every equation.
+part of groups
+
+// How many of these records are in the group.
+spec fn members(group_of: [Size], records: [Size], group: Int) -> Int {
+  records.count(record => record < group_of.size and group_of[record] == group)
+}
+
+// Among the records before `end`, a group has all of its selected ones, and `other` besides if
+// that's an unselected record of the group.
+proof fn members_fit(group_of: [Size], records: [Size], group: Size, end: Int, other: Int) {
+  require 0 <= end <= group_of.size, is_rising(records), every record in records { record < end }
+  claim members(group_of, records, group) + Int(
+    0 <= other < end and group_of[other] == group and every record in records { record != other }
+  ) <= group_of[..end].count_of(group)
+  decreases end
+
+  if end > 0 {
+    count_of_last(group_of[..end], group)
+    if records.size > 0 and records[records.size - 1] == end - 1 {
+      members_fit(group_of, records[..records.size - 1], group, end - 1, other)
+    } else {
+      members_fit(group_of, records, group, end - 1, other)
+    }
+  }
+}
+
+// Whether each group's selected records either stay where they are, or get a new group to
+// themselves.
+spec fn are_separate(homes: [Size]) -> Bool {
+  every j in 0..homes.size {
+    (homes[j] == j or homes[j] >= homes.size) and every i in 0..j { homes[i] != homes[j] }
+  }
+}
+
+// Whether `count` records of the group `was` have been given the release and a place in `home`,
+// and the rest are left at `at`.
+spec fn is_split(
+  groups: [Group],
+  at: Int,
+  home: Int,
+  was: Group,
+  count: Int,
+  release: Size,
+) -> Bool {
+  0 <= at < groups.size
+    and 0 <= home < groups.size
+    and (home == at) == (count == 0 or count == was.size)
+    and (count == 0
+      or (groups[home].size == count and groups[home].releases == was.releases + [release]))
+    and (count == was.size
+      or (groups[at].size == was.size - count and groups[at].releases == was.releases))
+}
+
+// Whether `group` has shrunk by its members among these records, and `home` has just those.
+spec fn has_moved(was: [Size], now: [Size], records: [Size], group: Size, home: Size) -> Bool {
+  if home == group { return now.count_of(group) == was.count_of(group) }
+  moved = members(was, records, group)
+  now.count_of(group) == was.count_of(group) - moved and now.count_of(home) == moved
+}
