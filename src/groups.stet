@@ -5,7 +5,7 @@ import ./selection { Selection, is_rising }
 part proofs/groups
 
 // `releases` lists the releases that include this group's records. They're numbered from 0.
-pub data Group { size: Size, releases: List<Size> }
+pub data Group { size: Size, releases: List<Int> }
 
 pub type Groups {
   pub readonly all: List<Group>,
@@ -15,11 +15,11 @@ pub type Groups {
   claim every group in @group_of { group < @all.size }
   claim every at, group in @all { group.size > 0 and group.size == @group_of.count_of(at) }
   claim every group in @all {
-    every release in group.releases { release < @release_count }
+    every release in group.releases { 0 <= release < @release_count }
   }
 
 // How many times a release counts a record's amount.
-pub spec fn Groups.coefficient(self, release: Size, record: Int) -> Int {
+pub spec fn Groups.coefficient(self, release: Int, record: Int) -> Int {
   require 0 <= record < @group_of.size
 
   @all[@group_of[record]].releases.count_of(release)
@@ -27,7 +27,7 @@ pub spec fn Groups.coefficient(self, release: Size, record: Int) -> Int {
 
 // Whether a release counts each selected record once, and no other record.
 pub spec fn Groups.is_sum_of(self, release: Size, selection: Selection) -> Bool {
-  every record in 0..@group_of.size {
+  release < @release_count and every record in 0..@group_of.size {
     @coefficient(release, record) == if selection.records.has(record) { 1 } else { 0 }
   }
 }
@@ -79,7 +79,7 @@ pub fn Groups.add(edit self, selection: Selection) {
 // Returns the release that summed exactly these records, if there is one.
 pub fn Groups.find_release(self, selection: Selection) -> Size? {
   require selection.record_count == @group_of.size
-  claim if result is some(release) { release < @release_count and @is_sum_of(release, selection) }
+  claim if result is some(release) { @is_sum_of(release, selection) }
 
   counts = @count_selected(selection)
   for release in 0..@release_count {

@@ -1,0 +1,52 @@
+import ./selection { Selection }
+
+// Each row is a release, with a 1 for each record that it sums.
+fn released(rows: [Str]) -> Groups {
+  var groups = Groups.new(rows[0].size)
+  for row in rows {
+    groups.add(Selection.of(row.bytes.map(digit => digit == '1')))
+  }
+
+  groups
+}
+
+fn attack(record: Size, weights: [Int]) -> Attack {
+  Attack { record, weights: weights.map(weight => Integer.from_int(weight)) }
+}
+
+test "an attack works only if it leaves exactly its record" {
+  groups = released(["111", "110"])
+  expect attack(2, [1, -1]).works(groups)
+  expect attack(2, [-3, 3]).works(groups)
+  expect not attack(2, [0, 0]).works(groups)
+  expect not attack(2, [1, 0]).works(groups)
+  expect not attack(0, [0, 1]).works(groups)
+}
+
+// Changes each record's group by the amount that's given for the record.
+fn shift(groups: Groups, amounts: [Int], scale: Int = 1) -> Shift {
+  var changes = List<Change>.filled(groups.all.size, :scaled(0))
+  for record, amount in amounts {
+    changes[groups.group_of[record]] = if amount < 0 {
+      :exact(Integer.from_int(amount * scale))
+    } else {
+      :scaled(u32(amount))
+    }
+  }
+
+  Shift { scale: Integer.from_int(scale), changes }
+}
+
+test "a shift has to keep every sum, and move every lone record" {
+  groups = released(["110", "011"])
+  expect shift(groups, [1, -1, 1]).hides_every_record(groups)
+  expect shift(groups, [1, -1, 1], scale: 7).hides_every_record(groups)
+  expect not shift(groups, [1, -1, 2]).hides_every_record(groups)
+  expect not shift(groups, [0, 0, 0]).hides_every_record(groups)
+  expect not shift(groups, [1, -1, 1], scale: 0).hides_every_record(groups)
+}
+
+test "records that share a group needn't move" {
+  groups = released(["1100", "1111"])
+  expect shift(groups, [0, 0, 0, 0]).hides_every_record(groups)
+}

@@ -1,0 +1,182 @@
+// Why evidence about groups settles a question about records.
+part of evidence
+
+spec fn values(numbers: [Integer]) -> [Int] { numbers.map(number => number.value()) }
+
+spec fn weighted(releases: [Int], weights: [Int]) -> Int {
+  releases.sum(release => if 0 <= release < weights.size { weights[release] } else { 0 })
+}
+
+// How much a shift changes each group's total.
+spec fn Shift.amounts(self) -> [Int] {
+  @changes.map(change => match change {
+    :scaled(factor) => @scale.value() * factor
+    :exact(amount) => amount.value()
+  })
+}
+
+// How much a release's sum changes when the totals of the first `end` groups change by `amounts`.
+spec fn drift(groups: [Group], amounts: [Int], release: Int, end: Int) -> Int {
+  require end <= groups.size, end <= amounts.size
+
+  range_list(0, end).sum(at => amounts[at] * groups[at].releases.count_of(release))
+}
+
+spec fn weighted_by_release(releases: [Int], weights: [Int]) -> Int {
+  range_list(0, weights.size).sum(release => weights[release] * releases.count_of(release))
+}
+
+proof fn weighting_agrees(releases: [Int], weights: [Int]) {
+  require every release in releases { 0 <= release < weights.size }
+  claim weighted(releases, weights) == weighted_by_release(releases, weights)
+  decreases releases.size
+
+  if releases.last() is some(last) {
+    rest = releases[..releases.size - 1]
+    weighting_agrees(rest, weights)
+    prove every release in 0..weights.size {
+      releases.count_of(release) == rest.count_of(release) + Int(release == last)
+    } by {
+      count_of_last(releases, release)
+    }
+
+    sum_differs_at(
+      range_list(0, weights.size),
+      last,
+      release => weights[release] * releases.count_of(release),
+      release => weights[release] * rest.count_of(release),
+    )
+  }
+}
+
+proof fn records_have_their_groups_share(groups: Groups, weights: [Int]) {
+  require weights.size == groups.release_count
+  claim every record, at in groups.group_of {
+    share(groups, weights, record) == weighted(groups.all[at].releases, weights)
+  } by {
+    weighting_agrees(groups.all[at].releases, weights)
+  }
+}
+
+// Weights that cancel every group but a lone record's isolate that record.
+proof fn lone_share_isolates(groups: Groups, weights: [Int], record: Int) {
+  require 0 <= record < groups.group_of.size, weights.size == groups.release_count
+  require groups.all[groups.group_of[record]].size == 1
+  require every at, group in groups.all {
+    (weighted(group.releases, weights) != 0) == (at == groups.group_of[record])
+  }
+
+  claim reveals_a_record(groups)
+
+  records_have_their_groups_share(groups, weights)
+  prove every other, at in groups.group_of { other == record or at != groups.group_of[record] } by {
+    if other != record and at == groups.group_of[record] {
+      count_of_repeated(groups.group_of, min(record, other), max(record, other))
+    }
+  }
+
+  combination = Combination { weights }
+  prove isolates(groups, combination.weights, record)
+}
+
+// The converse: an isolated record is alone in its group, and every other group is canceled.
+proof fn isolated_record_is_alone(groups: Groups, weights: [Int], record: Int) {
+  require isolates(groups, weights, record)
+  claim groups.all[groups.group_of[record]].size == 1
+  claim every at, group in groups.all {
+    (weighted_by_release(group.releases, weights) != 0) == (at == groups.group_of[record])
+  }
+
+  prove every at in 0..groups.all.size { groups.group_of.has(at) } by {
+    prove groups.all[at].size > 0
+    count_of_positive(groups.group_of, at)
+  }
+
+  prove every other, at in groups.group_of {
+    share(groups, weights, other) == weighted_by_release(groups.all[at].releases, weights)
+  }
+
+  appears_once(groups.group_of, record)
+}
+
+proof fn appears_once(group_of: [Size], record: Int) {
+  require 0 <= record < group_of.size
+  require every other, at in group_of { other == record or at != group_of[record] }
+  claim group_of.count_of(group_of[record]) == 1
+
+  another: Size = if group_of[record] == 0 { 1 } else { 0 }
+  count_of_with(group_of, record, another, group_of[record])
+  count_of_positive(group_of.with_item_at(record, another), group_of[record])
+}
+
+// The change in a combination of releases can be added up release by release, or group by group.
+proof fn drift_of_combination(groups: [Group], amounts: [Int], weights: [Int], end: Int) {
+  require 0 <= end <= groups.size, amounts.size == groups.size
+  claim range_list(0, weights.size)
+      .sum(release => weights[release] * drift(groups, amounts, release, end))
+    == range_list(0, end).sum(at => amounts[at] * weighted_by_release(groups[at].releases, weights))
+  decreases end
+
+  if end > 0 {
+    last = end - 1
+    drift_of_combination(groups, amounts, weights, last)
+    one_more_group(groups, amounts, weights, last, weights.size)
+  }
+}
+
+proof fn one_more_group(groups: [Group], amounts: [Int], weights: [Int], at: Int, end: Int) {
+  require 0 <= at < groups.size, amounts.size == groups.size, 0 <= end <= weights.size
+  claim range_list(0, end)
+      .sum(release => weights[release] * drift(groups, amounts, release, at + 1))
+    == range_list(0, end).sum(release => weights[release] * drift(groups, amounts, release, at))
+      + amounts[at] * range_list(0, end)
+        .sum(release => weights[release] * groups[at].releases.count_of(release))
+  decreases end
+
+  if end > 0 {
+    last = end - 1
+    one_more_group(groups, amounts, weights, at, last)
+    prove drift(groups, amounts, last, at + 1)
+      == drift(groups, amounts, last, at) + amounts[at] * groups[at].releases.count_of(last)
+  }
+}
+
+// If no release changes, no combination of them does. But one that isolated a record would change
+// along with that record.
+proof fn shift_defeats(groups: Groups, amounts: [Int], weights: [Int], record: Int) {
+  require is_hiding(groups, amounts)
+  claim not isolates(groups, weights, record)
+
+  if isolates(groups, weights, record) {
+    isolated_record_is_alone(groups, weights, record)
+    drift_of_combination(groups.all, amounts, weights, groups.all.size)
+    prove range_list(0, weights.size)
+        .sum(release => weights[release] * drift(groups.all, amounts, release, groups.all.size))
+      == 0
+    sum_differs_at(
+      range_list(0, groups.all.size),
+      groups.group_of[record],
+      at => amounts[at] * weighted_by_release(groups.all[at].releases, weights),
+      _ => 0,
+    )
+  }
+}
+
+spec fn is_hiding(groups: Groups, amounts: [Int]) -> Bool {
+  amounts.size == groups.all.size
+    and (every at, group in groups.all { group.size > 1 or amounts[at] != 0 })
+    and every release in 0..groups.release_count {
+      drift(groups.all, amounts, release, groups.all.size) == 0
+    }
+}
+
+proof fn shift_hides(groups: Groups, amounts: [Int]) {
+  require is_hiding(groups, amounts)
+  claim not reveals_a_record(groups)
+
+  prove every combination: Combination {
+    every record in 0..groups.group_of.size { not isolates(groups, combination.weights, record) }
+  } by {
+    shift_defeats(groups, amounts, combination.weights, record)
+  }
+}
