@@ -1,0 +1,58 @@
+// Decides whether the sum of a selection may be released. It's never given an amount.
+import ./elimination { Basis }
+import ./evidence { reveals_a_record }
+import ./groups { Groups }
+import ./selection { Selection }
+
+// `groups` is what has been released. `basis` is worked out from it, and may lag behind.
+pub type Gate { pub readonly groups: Groups, pub readonly basis: Basis }
+
+pub type Decision =
+  | repeat(release: Size)       // This very sum is out already.
+  | allowed(next: Gate)         // The gate to use once the release has been recorded.
+  | refused(ProofOnly<Groups>)  // What would have been out.
+
+pub fn Gate.new(record_count: Size) -> Gate {
+  require record_count > 0
+
+  Gate { groups: Groups.new(record_count), basis: Basis.new() }
+}
+
+// Takes note of a release that an earlier run made.
+pub fn Gate.recall(edit self, selection: Selection) {
+  require selection.record_count == @groups.group_of.size
+  claim @groups.follows(old @groups, selection)
+
+  @groups.add(selection)
+}
+
+// Eliminates the recalled releases now, so that each decision doesn't have to.
+pub fn Gate.catch_up(edit self) { @basis.catch_up(@groups) }
+
+pub fn Gate.decide(self, selection: Selection) -> Decision uses nothing {
+  require selection.record_count == @groups.group_of.size
+
+  // A sum is allowed only if it and the earlier ones together reveal no record.
+  claim if result is :allowed(next) {
+    next.groups.follows(@groups, selection) and not reveals_a_record(next.groups)
+  }
+
+  // It's refused only if they would reveal one.
+  claim if result is :refused(groups) {
+    groups.follows(@groups, selection) and reveals_a_record(groups)
+  }
+
+  // It counts as a repeat only if exactly these records have been summed before.
+  claim if result is :repeat(release) { @groups.is_sum_of(release, selection) }
+
+  if @groups.find_release(selection) is some(release) { return :repeat(release) }
+
+  var next = copy self
+  next.recall(selection)
+  next.catch_up()
+  match next.basis.examine(next.groups) {
+    :hidden(shift) if shift.hides_every_record(next.groups) => :allowed(next)
+    :revealed(attack) if attack.works(next.groups) => :refused(proof_only(next.groups))
+    else => panic("the elimination gave false evidence")
+  }
+}

@@ -1,0 +1,52 @@
+import ./plain
+
+// Decides, and goes on as if an allowed sum had been released.
+fn Gate.admits(edit self, is_selected: [Bool]) -> Bool {
+  match @decide(Selection.of(is_selected)) {
+    :repeat(_) => {}
+    :allowed(next) => self = next
+    :refused(_) => return false
+  }
+
+  true
+}
+
+// Each query has a 1 for each record that it sums.
+fn admitted(queries: [Str]) -> List<Bool> {
+  var gate = Gate.new(queries[0].size)
+  queries.map(query => gate.admits(query.bytes.map(digit => digit == '1')))
+}
+
+test "one record is refused, and none is allowed" {
+  expect admitted(["1", "0"]) == [false, true]
+  expect admitted(["0100", "0000", "0000"]) == [false, true, true]
+}
+
+test "of two totals that differ by one record, the second is refused" {
+  expect admitted(["1111", "1110"]) == [true, false]
+  expect admitted(["1110", "1111"]) == [true, false]
+}
+
+test "a tracker, which pads its target with other records, is refused" {
+  expect admitted(["111111", "111000", "100111"]) == [true, true, false]
+}
+
+test "a refusal and a repeat leave the gate as it was" {
+  var gate = Gate.new(3)
+  expect gate.admits([true, true, false])
+  earlier = copy gate
+  expect not gate.admits([true, true, true])
+  expect gate.admits([true, true, false])
+  expect gate == earlier
+}
+
+test "matches a plain model over a run of queries" (queries: List<[Bool; 8]>) {
+  record_count = each(3, 5, 8)
+  var gate = Gate.new(record_count), released = List<List<Bool>>()
+  for query in queries.first_items(16) {
+    sum = copy query[..record_count]
+    is_safe = not plain.reveals_a_record(released + [sum], record_count)
+    expect gate.admits(sum) == is_safe
+    if is_safe { released.push(sum) }
+  }
+}
