@@ -1,9 +1,11 @@
-// The confidential amounts. Other modules can add them up, but can't read one.
+// The confidential amounts.
+import bytes { Bytes }
 import ./selection { Selection }
 
 pub type Amount = Decimal(2)
 
 pub type Amounts { by_record: List<Amount> }
+pub Amounts is Bytes
 
 // It's wide enough for any selection, since an overflow would say something about the amounts.
 pub data Total { cents: i128 }

@@ -1,8 +1,10 @@
 // The business returns: public attributes that queries select by, and one confidential amount each.
+import bytes { Bytes }
 import csv
 import ./amounts { Amount, Amounts }
 
 pub data Returns { attributes: Attributes, amounts: Amounts }
+pub Returns is Bytes { is_saved = true }
 
 pub data Attributes { record_count: Size, columns: List<Column> } where record_count > 0
 

@@ -23,4 +23,34 @@ pub fn Selection.of(is_selected: [Bool]) -> Selection {
   Selection { records, record_count: is_selected.size }
 }
 
+// Returns how many records are skipped before each selected one. Those numbers are small, so they
+// take less room in a file than the records' own.
+pub fn Selection.gaps(self) -> List<Size> {
+  List.filled_by(@records.size, at => if at == 0 {
+    @records[0]
+  } else {
+    Size(@records[at] - @records[at - 1] - 1)
+  })
+}
+
+// Undoes `gaps`. Returns none if they go past the last record.
+pub fn Selection.from_gaps(gaps: [Size], record_count: Size) -> Selection? {
+  var records = List<Size>(), next: Size = 0
+  for gap in gaps {
+    invariant is_rising(records) and every record in records { record < next <= record_count }
+
+    if gap >= record_count - next { return none }
+    records.push(next + gap)
+    next += gap + 1
+  }
+
+  Selection { records, record_count }
+}
+
+test "a selection's gaps read back" (is_selected: List<Bool>) {
+  selection = Selection.of(is_selected)
+  expect Selection.from_gaps(selection.gaps(), is_selected.size) == selection
+}
+
+expect Selection.from_gaps([0, 1], 2) is none
 expect Selection.of([true, false, true]).records == [0, 2]

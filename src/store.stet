@@ -1,0 +1,82 @@
+// The storage engine. A store is a folder that holds the returns, which never change, and a journal
+// of the sums that have been released.
+import bytes { Bytes }
+import file_trees
+import io
+import system
+import ./amounts { Amounts, Total }
+import ./gate { Gate }
+import ./journal { Damaged, Journal }
+import ./query
+import ./returns { Returns }
+import ./sealed
+import ./selection { Selection }
+
+// A journal's entry. It names the records as well as the query, so that a later change to the
+// query language can't change what's remembered.
+pub data Release { query: Text, gaps: List<Size> }
+Release is Bytes { is_saved = true }
+
+pub type Store { returns: Returns, journal: Journal, gate: Gate }
+
+pub type Answer = total(Total) | refused
+
+// Makes the folder, whole or not at all. It fails if that exists, so a history is never replaced.
+pub fn create(folder: Path, returns: Returns) {
+  contents = sealed.encode(returns)
+  seed = sealed.checksum(contents) else panic("a sealed value ends with its checksum")
+  files = journal.first_files(seed) + [("returns", contents)]
+
+  options = system.TreeOptions { max_total_bytes: system.no_limit }
+  file_trees.save_tree_with(folder, options, (edit tree) => {
+    for (name, data) in files { tree.add_file(name, add => add(data)) }
+  })
+}
+
+pub fn Store.open(folder: Path) -> Store {
+  contents = io.read("{folder}/returns")
+  seed = sealed.checksum(contents) else fail Damaged { file: "returns" }
+  returns = sealed.decode<Returns>(contents) else fail Damaged { file: "returns" }
+
+  var log = Journal.new(folder, seed), gate = Gate.new(returns.attributes.record_count)
+  log.read_on((entry, _) => replay(edit gate, entry))
+  Store { returns, journal: log, gate }
+}
+
+fn replay(edit gate: Gate, entry: [u8]) {
+  release = bytes.try_decode<Release>(entry) else fail Damaged { file: "log" }
+  selection = Selection.from_gaps(release.gaps, gate.groups.group_of.size)
+    else fail Damaged { file: "log" }
+  gate.recall(selection)
+}
+
+// Returns the total of the records that a query selects, or refuses to.
+pub fn Store.ask(edit self, text: Str) -> Answer {
+  // The gate only decides once this run has its turn, and so has read every earlier release.
+  claim before Gate.decide(_, _) { Journal.take_turn returned _ }
+
+  // Amounts are only added up once the gate has passed that very selection, and the journal has
+  // reached the disk.
+  claim before Amounts.total(_, summed) {
+    (Gate.decide(_, summed) returned :allowed(_) and Journal.append returned _)
+      or (Gate.decide(_, summed) returned :repeat(_) and Journal.confirm returned _)
+  }
+
+  // The answer is a refusal exactly when the gate's is, and then no amount has been added up.
+  claim if succeeds { (result is :refused) == (Gate.decide returned :refused(_)) }
+  claim if succeeds and result is :refused { Amounts.total never called }
+
+  selection = query.select(text, @returns.attributes)
+  var turn = @journal.take_turn((entry, _) => replay(edit @gate, entry))
+  @gate.catch_up()
+  match @gate.decide(selection) {
+    :refused(_) => return :refused
+    :repeat(_) => @journal.confirm(turn)
+    :allowed(next) => {
+      @journal.append(edit turn, bytes.encode(Release { query: text, gaps: selection.gaps() }))
+      @gate = next
+    }
+  }
+
+  :total(@returns.amounts.total(selection))
+}
