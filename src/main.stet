@@ -1,6 +1,7 @@
 // totals: releases sums over confidential returns, unless together they'd reveal one of them.
 import cli
 import io
+import printf
 import system
 import ./journal { Damaged }
 import ./query { InvalidQuery }
@@ -11,6 +12,8 @@ import ./store { Store }
 type Command =
   | init(store: cli.File, csv: cli.File, Init)  // make a store from a CSV file of returns
   | sum(store: cli.File, query: Text)  // print the total of the records that a query selects
+  | batch(store: cli.File)  // answer each line of standard input as a query
+  | history(store: cli.File)  // list the sums that have been released
 
 data Init {
   amount: Text,  // the confidential column. All the others are public
@@ -56,10 +59,46 @@ fn sum(folder: Path, query: Str) -> Outcome {
   :done
 }
 
+// Prints one line for each line that it reads, so a program can hold a conversation with it.
+fn batch(folder: Path) -> Outcome {
+  var opened = Store.open(folder), outcome = Outcome.done
+  io.each_stdin_line(line => {
+    reply = reply_to(edit opened, line) catch InvalidQuery(problem) {
+      outcome = :invalid
+      "invalid query: {problem.message}"
+    }
+
+    io.write_stdout("{reply}\n")
+  })
+
+  outcome
+}
+
+fn reply_to(edit opened: Store, line: [u8]) -> Text {
+  query = line.utf8() else fail InvalidQuery { message: "it isn't UTF-8" }
+  match opened.ask(query) {
+    :total(total) => "{total}"
+    :refused => "refused"
+  }
+}
+
+fn history(folder: Path) -> Outcome {
+  var lines = List<Text>()
+  store.each_release(folder, release => {
+    count = release.gaps.size.with_noun("record", "records")
+    lines.push("{lines.size + 1}. {count}: {printf.replace_control_chars(release.query)}\n")
+  })
+
+  io.write_stdout(lines.join(""))
+  :done
+}
+
 fn run(command: Command) -> Outcome {
   match command {
     :init(folder, file, options) => init(folder, file, options.amount)
     :sum(folder, query) => sum(folder.path(), query)
+    :batch(folder) => batch(folder.path())
+    :history(folder) => history(folder.path())
   }
 }
 

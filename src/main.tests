@@ -1,5 +1,7 @@
 // These tests run the real main on a simulated machine.
-import server/scenarios { CommandResult, read_file_bytes, remove_file, run_command, write_file }
+import server/scenarios {
+  CommandResult, read_file_bytes, remove_file, run_command, start_command, wait_for, write_file,
+}
 
 const firms = """
   firm,region,sector,sales
@@ -100,5 +102,43 @@ test "a store with a damaged or missing file answers nothing" with scenarios {
       reply = ask(query)
       expect reply.exit_code == 3 and reply.stdout == ""
     }
+  })
+}
+
+test "a batch gets one line for each query, and goes on after a mistake" with scenarios {
+  with_store(() => {
+    expect run_command("batch s", input: "all\nfirm != Elm\r\nregion = south")
+      == CommandResult { stdout: "3123.75\nrefused\n3.50\n" }
+
+    reply = run_command("batch s", input: concat(["\n", [0xff], "\nall\n"]))
+    expect reply.exit_code == 2
+    expect reply.stdout.lines() == [
+      "invalid query: expected a column's name, on line 1, column 1",
+      "invalid query: it isn't UTF-8",
+      "3123.75",
+    ]
+  })
+}
+
+test "an open batch lets other runs in, and learns what they release" with scenarios {
+  with_store(() => {
+    session = start_command("batch s")
+    session.type_text("region = south\n")
+    wait_for(1s, () => session.stdout() == "3.50\n")
+
+    expect ask("all") == answer("3123.75")
+    session.type_text("firm in (Ash, Birch)\n")
+    session.close_input()
+    expect session.wait_for_exit(1s) == 0
+    expect session.stdout() == "3.50\nrefused\n"
+  })
+}
+
+test "the history has one line for each release" with scenarios {
+  with_store(() => {
+    expect run_command("history s") == CommandResult {}
+    for query in ["all", "firm = Ash", "region =\nsouth", "all"] { _ = ask(query) }
+    expect run_command("history s")
+      == CommandResult { stdout: "1. 5 records: all\n2. 2 records: region =\u{fffd}south\n" }
   })
 }

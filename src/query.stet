@@ -2,6 +2,7 @@
 //
 //     region = north and (sector in (retail, "food service") or not staff < 50)
 import scan { Scanner }
+import system
 import ./returns { Attributes, Column }
 import ./selection { Selection }
 
@@ -27,7 +28,7 @@ pub data InvalidQuery { message: LogLine }
 pub fn select(text: Str, attributes: Attributes) -> Selection fails InvalidQuery {
   query = parse(text) catch e {
     fail match e {
-      scan.ParseError(problem) => InvalidQuery { message: "{problem}" }
+      scan.ParseError(problem) => InvalidQuery { message: system.unquoted_line("{problem}") }
       TooDeep(_) => InvalidQuery { message: "the query is nested too deeply" }
     }
   }

@@ -33,19 +33,33 @@ pub fn create(folder: Path, returns: Returns) {
   })
 }
 
-pub fn Store.open(folder: Path) -> Store {
+// Returns a store's returns, and its journal with nothing read yet.
+fn open_files(folder: Path) -> (Returns, Journal) {
   contents = io.read("{folder}/returns")
   seed = sealed.checksum(contents) else fail Damaged { file: "returns" }
   returns = sealed.decode<Returns>(contents) else fail Damaged { file: "returns" }
+  (returns, Journal.new(folder, seed))
+}
 
-  var log = Journal.new(folder, seed), gate = Gate.new(returns.attributes.record_count)
-  log.read_on((entry, _) => replay(edit gate, entry))
-  Store { returns, journal: log, gate }
+// Visits each release, oldest first.
+pub fn each_release<E>(folder: Path, visit: fn(Release) fails E) {
+  var log = open_files(folder).1
+  log.read_on((entry, _) => visit(Release.decode(entry)))
+}
+
+pub fn Store.open(folder: Path) -> Store {
+  (returns, log) = open_files(folder)
+  var store = Store { gate: Gate.new(returns.attributes.record_count), returns, journal: log }
+  store.journal.read_on((entry, _) => replay(edit store.gate, entry))
+  store
+}
+
+fn Release.decode(entry: [u8]) -> Release {
+  bytes.try_decode<Release>(entry) else fail Damaged { file: "log" }
 }
 
 fn replay(edit gate: Gate, entry: [u8]) {
-  release = bytes.try_decode<Release>(entry) else fail Damaged { file: "log" }
-  selection = Selection.from_gaps(release.gaps, gate.groups.group_of.size)
+  selection = Selection.from_gaps(Release.decode(entry).gaps, gate.groups.group_of.size)
     else fail Damaged { file: "log" }
   gate.recall(selection)
 }
