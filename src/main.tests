@@ -1,6 +1,9 @@
 // These tests run the real main on a simulated machine.
+import tasks
+import ./plain
 import server/scenarios {
-  CommandResult, read_file_bytes, remove_file, run_command, start_command, wait_for, write_file,
+  CommandResult, check_all_or_nothing, check_concurrent, power_loss, set_disk_fault,
+  read_file_bytes, remove_file, run_command, start_command, wait_for, write_file,
 }
 
 const firms = """
@@ -140,5 +143,105 @@ test "the history has one line for each release" with scenarios {
     for query in ["all", "firm = Ash", "region =\nsouth", "all"] { _ = ask(query) }
     expect run_command("history s")
       == CommandResult { stdout: "1. 5 records: all\n2. 2 records: region =\u{fffd}south\n" }
+  })
+}
+
+test "a total isn't shown if its release can't be recorded" with scenarios {
+  fault = each(scenarios.DiskFault.full, :error)
+  with_store(() => {
+    set_disk_fault(fault)
+    reply = ask("all")
+    expect reply.exit_code == 3 and reply.stdout == ""
+
+    set_disk_fault(:ok)
+    expect ask("firm != Elm") == answer("3124.25")
+  })
+}
+
+test "a total that nobody read still counts as released" with scenarios {
+  with_store(() => {
+    process = start_command("sum s all")
+    process.close_output()
+    expect process.wait_for_exit(1m) == 3
+    expect ask("firm != Elm") == refusal
+  })
+}
+
+test "whatever fails, a store is made whole or not at all" with scenarios {
+  with_tool(() => check_all_or_nothing("init s firms.csv --amount sales", reads: ["history s"]))
+}
+
+test "whatever fails, a release is recorded whole or not at all" with scenarios {
+  with_store(() => {
+    expect ask("region = south") == answer("3.50")
+    check_all_or_nothing("sum s all", reads: ["history s"])
+  })
+}
+
+// The second run may find the release of a first that died before it was durable.
+test "whatever fails, a total that was shown is never forgotten" with scenarios {
+  runs = each(1, 2)
+  with_store(() => {
+    replies = simulate(() => List.filled_by(runs, _ => ask("all")))
+    power_loss()
+
+    if replies.any(reply => reply.stdout != "") { expect ask("firm != Elm") == refusal }
+    expect ask("sector = retail and region = north") == answer("120.25")
+  })
+}
+
+table Concurrent | arguments: Str {
+  everyone       | "sum s all"
+  all_but_one    | "sum s firm!=Elm"
+  history        | "history s"
+}
+
+test "two commands at once act as if one ran after the other" (
+  first: Concurrent,
+  second: Concurrent,
+) with scenarios {
+  with_store(() => check_concurrent(first.arguments, second.arguments, reads: ["history s"]))
+}
+
+test "whatever fails, three researchers at once don't all get their part of an attack"
+    with scenarios {
+  pairs = ["firm in (Ash, Birch)", "firm in (Birch, Cedar)", "firm in (Ash, Cedar)"]
+  with_store(() => {
+    replies = simulate(() => tasks.map_index(3, at => ask(pairs[at])))
+    power_loss()
+
+    // Those who got nothing try again.
+    var answered = 0
+    for at, reply in replies {
+      if reply.stdout != "" or ask(pairs[at]).stdout != "" { answered += 1 }
+    }
+
+    expect answered == 2
+  })
+}
+
+type Money = Decimal(2)
+
+// The model's refusals never look at the amounts.
+test "matches a plain model, whatever the amounts" (cents: [i32; 5], queries: List<[Bool; 5]>)
+    with scenarios {
+  var file = "id,amount\n"
+  for id, units in cents { file.add("{id},{Money.units(units)}\n") }
+
+  with_tool(() => {
+    write_file("drawn.csv", file)
+    expect run_command("init s drawn.csv --amount amount").exit_code == 0
+
+    var released = List<List<Bool>>()
+    for query in queries.first_items(8) {
+      ids = List.filled_by(5, id => id).filter(id => query[id])
+      reply = ask("id in (nobody{ids.map(id => ", {id}").join("")})")
+      if plain.reveals_a_record(released + [copy query[..]], 5) {
+        expect reply == refusal
+      } else {
+        expect reply == answer("{Money.units(ids.sum(id => cents[id]))}")
+        released.push(copy query[..])
+      }
+    }
   })
 }
