@@ -3,6 +3,7 @@
 // A row is kept as the combination of releases that makes it, and not as a number for each group,
 // because there are usually far fewer releases than groups.
 import big { Integer }
+import bytes { Bytes }
 import random
 import ./evidence { Attack, Change, Shift, add_to_each, group_share }
 import ./groups { Group, Groups }
@@ -16,6 +17,7 @@ data Row { pivot: Size, share: Integer, terms: List<Term> }
 // The reduced form of the first `release_count` releases. One that follows from earlier ones adds
 // no row.
 pub type Basis { rows: List<Row>, pub readonly release_count: Size }
+pub Basis is Bytes
 
 pub type Finding = revealed(Attack) | hidden(Shift)
 

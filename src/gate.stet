@@ -26,6 +26,13 @@ pub fn Gate.recall(edit self, selection: Selection) {
   @groups.add(selection)
 }
 
+// Carries on from an elimination that an earlier run made of some of the recalled releases.
+pub fn Gate.resume(edit self, take basis: Basis) {
+  require basis.release_count <= @groups.release_count
+
+  @basis = basis
+}
+
 // Eliminates the recalled releases now, so that each decision doesn't have to.
 pub fn Gate.catch_up(edit self) { @basis.catch_up(@groups) }
 

@@ -52,11 +52,21 @@ fn init(folder: cli.File, file: cli.File, amount_column: Str) -> Outcome {
 
 fn sum(folder: Path, query: Str) -> Outcome {
   var opened = Store.open(folder)
-  :total(total) = opened.ask(query)
-    else return complain(:refused, "refused: that total would reveal a single record's amount")
+  outcome = match opened.ask(query) {
+    :refused => complain(:refused, "refused: that total would reveal a single record's amount")
+    :total(total) => {
+      io.write_stdout("{total}\n")
+      :done
+    }
+  }
 
-  io.write_stdout("{total}\n")
-  :done
+  close(opened)
+  outcome
+}
+
+// The answers stand without a checkpoint, so failing to save one doesn't fail the command.
+fn close(take opened: Store) {
+  opened.save_checkpoint() catch e { Log.line("totals: warning: no checkpoint was saved: {e}") }
 }
 
 // Prints one line for each line that it reads, so a program can hold a conversation with it.
@@ -71,6 +81,7 @@ fn batch(folder: Path) -> Outcome {
     io.write_stdout("{reply}\n")
   })
 
+  close(opened)
   outcome
 }
 

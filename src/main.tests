@@ -108,6 +108,32 @@ test "a store with a damaged or missing file answers nothing" with scenarios {
   })
 }
 
+test "a damaged or missing checkpoint is made again" with scenarios {
+  damage = each(Damage.all)
+  with_store(() => {
+    expect ask("all") == answer("3123.75")
+    sound = read_file_bytes("s/checkpoint")
+    damage.apply("s/checkpoint")
+
+    expect ask("firm != Elm") == refusal
+    expect read_file_bytes("s/checkpoint") == sound
+  })
+}
+
+test "an old checkpoint, or another store's, changes no answer" with scenarios {
+  other_query = each("all", "sector = retail")
+  with_store(() => {
+    expect run_command("init other firms.csv --amount sales").exit_code == 0
+    expect run_command("sum other '{other_query}'").exit_code == 0
+    expect ask("all") == answer("3123.75")
+    expect ask("region = south") == answer("3.50")
+    write_file("s/checkpoint", read_file_bytes("other/checkpoint") else panic("it was saved"))
+
+    expect ask("firm in (Ash, Birch)") == refusal
+    expect ask("sector = mining") == answer("2999.50")
+  })
+}
+
 test "a batch gets one line for each query, and goes on after a mistake" with scenarios {
   with_store(() => {
     expect run_command("batch s", input: "all\nfirm != Elm\r\nregion = south")

@@ -1,12 +1,13 @@
-// The storage engine. A store is a folder that holds the returns, which never change, and a journal
-// of the sums that have been released.
+// The storage engine. A store is a folder that holds the returns, which never change, a journal of
+// the sums that have been released, and a checkpoint that saves work when the store is opened.
 import bytes { Bytes }
 import file_trees
 import io
 import system
 import ./amounts { Amounts, Total }
+import ./elimination { Basis }
 import ./gate { Gate }
-import ./journal { Damaged, Journal }
+import ./journal { Damaged, Journal, Mark }
 import ./query
 import ./returns { Returns }
 import ./sealed
@@ -17,7 +18,19 @@ import ./selection { Selection }
 pub data Release { query: Text, gaps: List<Size> }
 Release is Bytes { is_saved = true }
 
-pub type Store { returns: Returns, journal: Journal, gate: Gate }
+// The elimination of the releases before `mark`. It's only a cache: what has been released always
+// comes from the journal. It names groups by number, so it can't outlive a change in how they're
+// numbered.
+data Checkpoint { mark: Mark, basis: Basis }
+Checkpoint is Bytes { is_saved = true }
+
+pub type Store {
+  folder: Path,
+  returns: Returns,
+  journal: Journal,
+  gate: Gate,
+  checkpointed_releases: Size,
+}
 
 pub type Answer = total(Total) | refused
 
@@ -48,10 +61,33 @@ pub fn each_release<E>(folder: Path, visit: fn(Release) fails E) {
 }
 
 pub fn Store.open(folder: Path) -> Store {
-  (returns, log) = open_files(folder)
-  var store = Store { gate: Gate.new(returns.attributes.record_count), returns, journal: log }
-  store.journal.read_on((entry, _) => replay(edit store.gate, entry))
-  store
+  var (returns, log) = open_files(folder)
+  checkpoint = read_checkpoint(folder)
+
+  var gate = Gate.new(returns.attributes.record_count), checkpoint_fits = false
+  log.read_on((entry, mark) => {
+    replay(edit gate, entry)
+    if checkpoint?.mark == mark { checkpoint_fits = true }
+  })
+
+  if checkpoint_fits and take checkpoint is some(saved) { gate.resume(saved.basis) }
+  checkpointed_releases = gate.basis.release_count
+  Store { folder, returns, journal: log, gate, checkpointed_releases }
+}
+
+// Returns none if it's missing or damaged, as it may be after a power cut.
+fn read_checkpoint(folder: Path) -> Checkpoint? {
+  contents = io.read("{folder}/checkpoint") catch io.Error { reason: :missing, .. } { return none }
+  sealed.decode<Checkpoint>(contents)
+}
+
+// Saves this run's elimination, if it got further than the checkpoint that it started from.
+pub fn Store.save_checkpoint(edit self) {
+  if @gate.basis.release_count == @checkpointed_releases { return }
+
+  checkpoint = Checkpoint { mark: @journal.end, basis: @gate.basis }
+  io.save("{@folder}/checkpoint", sealed.encode(checkpoint), durable: false)
+  @checkpointed_releases = @gate.basis.release_count
 }
 
 fn Release.decode(entry: [u8]) -> Release {
