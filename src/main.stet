@@ -3,10 +3,14 @@ import cli
 import io
 import printf
 import system
+import ./amounts { Amounts }
 import ./journal { Damaged }
 import ./query { InvalidQuery }
 import ./returns { Returns }
 import ./store { Store }
+
+// No command can add up amounts without going through the gate and the journal.
+claim never uses Amounts.total except [Store.ask]
 
 // Releases totals of business returns, unless they would reveal one record's amount.
 type Command =

@@ -57,7 +57,7 @@ fn open_files(folder: Path) -> (Returns, Journal) {
 // Visits each release, oldest first.
 pub fn each_release<E>(folder: Path, visit: fn(Release) fails E) {
   var log = open_files(folder).1
-  log.read_on((entry, _) => visit(Release.decode(entry)))
+  log.read_on((entry, _) => visit(decode_release(entry)))
 }
 
 pub fn Store.open(folder: Path) -> Store {
@@ -90,12 +90,16 @@ pub fn Store.save_checkpoint(edit self) {
   @checkpointed_releases = @gate.basis.release_count
 }
 
-fn Release.decode(entry: [u8]) -> Release {
+fn encode_release(text: Str, selection: Selection) -> List<u8> {
+  bytes.encode(Release { query: text, gaps: selection.gaps() })
+}
+
+fn decode_release(entry: [u8]) -> Release {
   bytes.try_decode<Release>(entry) else fail Damaged { file: "log" }
 }
 
 fn replay(edit gate: Gate, entry: [u8]) {
-  selection = Selection.from_gaps(Release.decode(entry).gaps, gate.groups.group_of.size)
+  selection = Selection.from_gaps(decode_release(entry).gaps, gate.groups.group_of.size)
     else fail Damaged { file: "log" }
   gate.recall(selection)
 }
@@ -112,6 +116,11 @@ pub fn Store.ask(edit self, text: Str) -> Answer {
       or (Gate.decide(_, summed) returned :repeat(_) and Journal.confirm returned _)
   }
 
+  // What's recorded is the selection that the gate allowed.
+  claim before Journal.append(_, _, entry) {
+    any Gate.decide(_, decided) returned :allowed(_) { entry == encode_release(text, decided) }
+  }
+
   // The answer is a refusal exactly when the gate's is, and then no amount has been added up.
   claim if succeeds { (result is :refused) == (Gate.decide returned :refused(_)) }
   claim if succeeds and result is :refused { Amounts.total never called }
@@ -123,7 +132,7 @@ pub fn Store.ask(edit self, text: Str) -> Answer {
     :refused(_) => return :refused
     :repeat(_) => @journal.confirm(turn)
     :allowed(next) => {
-      @journal.append(edit turn, bytes.encode(Release { query: text, gaps: selection.gaps() }))
+      @journal.append(edit turn, encode_release(text, selection))
       @gate = next
     }
   }
