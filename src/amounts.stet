@@ -28,6 +28,7 @@ pub fn Amounts.total(self, selection: Selection) -> Total {
 
   var cents: i128 = 0
   for at, record in selection.records {
+    // Each amount has 64 bits, so no list of them can fill 128.
     invariant -at * (1 << 63) <= cents <= at * (1 << 63)
 
     cents += @by_record[record].units

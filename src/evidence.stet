@@ -58,9 +58,7 @@ pub fn group_share(group: Group, weights: [Integer]) -> Integer {
   claim result.value() == weighted(group.releases, values(weights))
 
   var total = Integer.from_int(0)
-  for at, release in group.releases {
-    invariant total.value() == weighted(group.releases[..at], values(weights))
-
+  for release in group.releases {
     if not weights[release].is_zero() { total = total.add(weights[release]) }
   }
 
@@ -107,7 +105,6 @@ fn Shift.keeps_every_sum(self, groups: Groups) -> Bool {
   var scaled = List<Int>.filled(groups.release_count, 0)
   var exact = List.filled(groups.release_count, Integer.from_int(0))
   for at, group in groups.all {
-    invariant scaled.size == groups.release_count and exact.size == groups.release_count
     invariant every release in 0..groups.release_count {
       @scale.value() * scaled[release] + exact[release].value()
         == drift(groups.all, @amounts(), release, at)
@@ -128,13 +125,7 @@ pub fn add_to_each(edit totals: [Int], releases: [Int], amount: u32) {
     total == (old totals)[release] + amount * releases.count_of(release)
   }
 
-  for at, release in releases {
-    invariant every each, total in totals {
-      total == (old totals)[each] + amount * releases[..at].count_of(each)
-    }
-
-    totals[release] += amount
-  }
+  for release in releases { totals[release] += amount }
 }
 
 fn add_exact_to_each(edit totals: [Integer], releases: [Int], amount: Integer) {

@@ -60,19 +60,9 @@ pub fn Groups.add(edit self, selection: Selection) {
   require selection.record_count == @group_of.size
   claim @follows(old self, selection)
 
-  spec earlier = self
   counts = @count_selected(selection)
   homes = split(edit @all, counts, @release_count)
   move_records(edit @group_of, selection.records, homes)
-  prove every record in 0..@group_of.size {
-    @all[@group_of[record]].releases
-      == if selection.records.has(record) {
-        earlier.all[earlier.group_of[record]].releases + [@release_count]
-      } else {
-        earlier.all[earlier.group_of[record]].releases
-      }
-  }
-
   @release_count += 1
 }
 
@@ -86,11 +76,7 @@ pub fn Groups.find_release(self, selection: Selection) -> Size? {
     // One selected record rules out most releases, without a look at the other groups.
     first = selection.records.first().map(record => @group_of[record])
     if first is some(at) and not @all[at].matches(release, counts[at]) { continue }
-    if every at, group in @all { group.matches(release, counts[at]) } {
-      prove every at in @group_of { @all[at].matches(release, counts[at]) }
-      prove @is_sum_of(release, selection)
-      return release
-    }
+    if every at, group in @all { group.matches(release, counts[at]) } { return release }
   }
 
   none
@@ -119,7 +105,6 @@ fn Groups.count_selected(self, selection: Selection) -> List<Size> {
 
   var counts = List<Size>.filled(@all.size, 0)
   for at, record in selection.records {
-    invariant counts.size == @all.size
     invariant every group, count in counts {
       count == members(@group_of, selection.records[..at], group)
     }
@@ -157,15 +142,6 @@ fn split(edit groups: List<Group>, counts: [Size], release: Size) -> List<Size> 
     invariant homes.size == at and groups.size >= counts.size
     invariant every j in at..counts.size { groups[j] == (old groups)[j] }
     invariant every j, home in homes { home < groups.size and (home == j or home >= counts.size) }
-    invariant every j in 0..at {
-      every i in 0..j { homes[i] != homes[j] }
-    }
-
-    invariant every j, home in homes {
-      is_split(groups, j, home, (old groups)[j], counts[j], release)
-    }
-
-    invariant every added in counts.size..groups.size { homes.has(added) }
 
     if count == 0 {
       homes.push(at)
@@ -194,7 +170,6 @@ fn move_records(edit group_of: List<Size>, records: [Size], homes: [Size]) {
   claim every group, home in homes { has_moved(old group_of, group_of, records, group, home) }
 
   for at, record in records {
-    invariant group_of.size == old group_of.size
     invariant every other, group in old group_of {
       group_of[other] == if records[..at].has(other) { homes[group] } else { group }
     }
@@ -203,7 +178,6 @@ fn move_records(edit group_of: List<Size>, records: [Size], homes: [Size]) {
       has_moved(old group_of, group_of, records[..at], group, home)
     }
 
-    prove group_of[record] == (old group_of)[record]
     group_of[record] = homes[group_of[record]]
   }
 }

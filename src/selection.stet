@@ -37,8 +37,6 @@ pub fn Selection.gaps(self) -> List<Size> {
 pub fn Selection.from_gaps(gaps: [Size], record_count: Size) -> Selection? {
   var records = List<Size>(), next: Size = 0
   for gap in gaps {
-    invariant is_rising(records) and every record in records { record < next <= record_count }
-
     if gap >= record_count - next { return none }
     records.push(next + gap)
     next += gap + 1

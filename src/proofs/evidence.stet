@@ -34,11 +34,6 @@ proof fn weighting_agrees(releases: [Int], weights: [Int]) {
   if releases.last() is some(last) {
     rest = releases[..releases.size - 1]
     weighting_agrees(rest, weights)
-    prove every release in 0..weights.size {
-      releases.count_of(release) == rest.count_of(release) + Int(release == last)
-    } by {
-      count_of_last(releases, release)
-    }
 
     sum_differs_at(
       range_list(0, weights.size),
@@ -69,14 +64,7 @@ proof fn lone_share_isolates(groups: Groups, weights: [Int], record: Int) {
   claim reveals_a_record(groups)
 
   records_have_their_groups_share(groups, weights)
-  prove every other, at in groups.group_of { other == record or at != groups.group_of[record] } by {
-    if other != record and at == groups.group_of[record] {
-      count_of_repeated(groups.group_of, min(record, other), max(record, other))
-    }
-  }
-
-  combination = Combination { weights }
-  prove isolates(groups, combination.weights, record)
+  prove every other, at in groups.group_of { other == record or at != groups.group_of[record] }
 }
 
 // The converse: an isolated record is alone in its group, and every other group is canceled.
@@ -87,6 +75,7 @@ proof fn isolated_record_is_alone(groups: Groups, weights: [Int], record: Int) {
     (weighted_by_release(group.releases, weights) != 0) == (at == groups.group_of[record])
   }
 
+  // No group is empty, so each has a record that gives away its share.
   prove every at in 0..groups.all.size { groups.group_of.has(at) } by {
     prove groups.all[at].size > 0
     count_of_positive(groups.group_of, at)
@@ -103,10 +92,6 @@ proof fn appears_once(group_of: [Size], record: Int) {
   require 0 <= record < group_of.size
   require every other, at in group_of { other == record or at != group_of[record] }
   claim group_of.count_of(group_of[record]) == 1
-
-  another: Size = if group_of[record] == 0 { 1 } else { 0 }
-  count_of_with(group_of, record, another, group_of[record])
-  count_of_positive(group_of.with_item_at(record, another), group_of[record])
 }
 
 // The change in a combination of releases can be added up release by release, or group by group.

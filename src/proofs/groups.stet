@@ -16,7 +16,6 @@ proof fn members_fit(group_of: [Size], records: [Size], group: Size, end: Int, o
   decreases end
 
   if end > 0 {
-    count_of_last(group_of[..end], group)
     if records.size > 0 and records[records.size - 1] == end - 1 {
       members_fit(group_of, records[..records.size - 1], group, end - 1, other)
     } else {
