@@ -16,3 +16,21 @@
 5. No release is forgotten, whatever crashes and whoever asks at the same time. A store whose
    history is damaged answers nothing.
 6. A released total is the exact sum of the records that the query selects.
+
+## Other rules
+- All researchers share one history, since they may share their answers.
+- A query that selects the same records as an earlier release is answered again, and adds nothing
+  to the history. Refusals aren't recorded.
+- A query that selects no records is released, as 0.00.
+- A release counts once it's recorded, even if a crash or a closed pipe keeps its total from anyone.
+- Each row of the CSV is one record, and it's the rows that are protected, so give a firm one row.
+- `init` needs at least one record, and refuses a folder that exists. It rejects an amount that's
+  blank, would need rounding, or is beyond 92 quadrillion. Amounts may be negative.
+- `<`, `<=`, `>` and `>=` never select a blank cell, and are a mistake on a column that holds
+  anything but whole numbers and blanks.
+- In a query, `""` inside quotes is one quote, and a column called `all` or `not` needs quotes.
+  Parentheses and `not` nest about 200 deep.
+- A refusal doesn't change a batch's exit code. A batch goes on after an invalid or blank line, and
+  then exits with 2.
+- Nothing can tell that a store, or just its `head`, was put back from an older copy. That forgets
+  the later releases, so never do it.
