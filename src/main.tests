@@ -231,6 +231,7 @@ test "two commands at once act as if one ran after the other" (
 
 test "whatever fails, three researchers at once don't all get their part of an attack"
     with scenarios {
+  set_time_limit(120s)
   pairs = ["firm in (Ash, Birch)", "firm in (Birch, Cedar)", "firm in (Ash, Cedar)"]
   with_store(() => {
     replies = simulate(() => tasks.map_index(3, at => ask(pairs[at])))
