@@ -23,9 +23,18 @@ pub fn Selection.of(is_selected: [Bool]) -> Selection {
   Selection { records, record_count: is_selected.size }
 }
 
+// Whether `gaps` says how many records are skipped before each of these.
+pub spec fn are_gaps_of(gaps: [Size], records: [Size]) -> Bool {
+  gaps.size == records.size and every at, record in records {
+    record == gaps[at] + if at == 0 { 0 } else { records[at - 1] + 1 }
+  }
+}
+
 // Returns how many records are skipped before each selected one. Those numbers are small, so they
 // take less room in a file than the records' own.
 pub fn Selection.gaps(self) -> List<Size> {
+  claim are_gaps_of(result, @records)
+
   List.filled_by(@records.size, at => if at == 0 {
     @records[0]
   } else {
@@ -35,8 +44,27 @@ pub fn Selection.gaps(self) -> List<Size> {
 
 // Undoes `gaps`. Returns none if they go past the last record.
 pub fn Selection.from_gaps(gaps: [Size], record_count: Size) -> Selection? {
+  claim if result is some(selection) {
+    selection.record_count == record_count and are_gaps_of(gaps, selection.records)
+  }
+
+  // The gaps of any selection give back that very selection.
+  claim every selection: Selection {
+    if selection.record_count == record_count and are_gaps_of(gaps, selection.records) {
+      result == selection
+    }
+  }
+
+  claim never panics
+
   var records = List<Size>(), next: Size = 0
-  for gap in gaps {
+  for at, gap in gaps {
+    invariant records.size == at and are_gaps_of(gaps[..at], records)
+    invariant next == if at == 0 { 0 } else { records[at - 1] + 1 }
+    invariant every selection: Selection {
+      if are_gaps_of(gaps, selection.records) { records == selection.records[..at] }
+    }
+
     if gap >= record_count - next { return none }
     records.push(next + gap)
     next += gap + 1

@@ -91,6 +91,9 @@ pub fn Store.save_checkpoint(edit self) {
 }
 
 fn encode_release(text: Str, selection: Selection) -> List<u8> {
+  // An entry gives back exactly the records that were summed.
+  claim selection_in(result, selection.record_count) == selection
+
   bytes.encode(Release { query: text, gaps: selection.gaps() })
 }
 
@@ -98,9 +101,21 @@ fn decode_release(entry: [u8]) -> Release {
   bytes.try_decode<Release>(entry) else fail Damaged { file: "log" }
 }
 
+// Returns the records that an entry names, or none if it's damaged.
+fn selection_in(entry: [u8], record_count: Size) -> Selection? {
+  release = try bytes.try_decode<Release>(entry)
+  Selection.from_gaps(release.gaps, record_count)
+}
+
 fn replay(edit gate: Gate, entry: [u8]) {
-  selection = Selection.from_gaps(decode_release(entry).gaps, gate.groups.group_of.size)
-    else fail Damaged { file: "log" }
+  // The gate gains the sum that the entry names, and loses none. No entry is passed over.
+  claim if selection_in(entry, old gate.groups.group_of.size) is some(selection) {
+    succeeds and gate.groups.follows(old gate.groups, selection)
+  } else {
+    fails and gate.groups == old gate.groups
+  }
+
+  selection = selection_in(entry, gate.groups.group_of.size) else fail Damaged { file: "log" }
   gate.recall(selection)
 }
 
