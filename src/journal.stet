@@ -30,6 +30,9 @@ pub fn first_files(seed: u64) -> List<(Text, List<u8>)> {
   [("log", []), ("head", sealed.encode(Mark { offset: 0, checksum: seed }))]
 }
 
+fn head_path(folder: Path) -> Path { "{folder}/head" }
+fn log_path(folder: Path) -> Path { "{folder}/log" }
+
 pub fn Journal.new(take folder: Path, seed: u64) -> Journal {
   Journal { folder, end: Mark { offset: 0, checksum: seed } }
 }
@@ -37,8 +40,8 @@ pub fn Journal.new(take folder: Path, seed: u64) -> Journal {
 // Visits each entry that this run hasn't seen, with the mark after it. It needs no turn, since
 // nothing before the head ever changes. If it fails, don't rely on the entries that it visited.
 pub fn Journal.read_on<E>(edit self, visit: fn([u8], Mark) fails E) {
-  head = sealed.decode<Mark>(io.read("{@folder}/head")) else fail Damaged { file: "head" }
-  log = io.open("{@folder}/log")
+  head = sealed.decode<Mark>(io.read(head_path(@folder))) else fail Damaged { file: "head" }
+  log = io.open(log_path(@folder))
   if log.size() < head.offset { fail Damaged { file: "log" } }
 
   while @end.offset < head.offset {
@@ -69,16 +72,40 @@ fn Mark.after(self, entry: [u8]) -> Mark {
 
 // Waits until no other run is writing, and then reads on to the last entry.
 pub fn Journal.take_turn<E>(edit self, visit: fn([u8], Mark) fails E) -> Turn {
-  turn = Turn { log: io.open_appender("{@folder}/log") }
+  turn = Turn { log: io.open_appender(log_path(@folder)) }
   @read_on(visit)
   turn
+}
+
+// Whether a call of `io.save` with these arguments makes `mark` the head, through a power cut too.
+spec fn is_head(folder: Path, mark: Mark, path: Path, contents: [u8], durable: Bool) -> Bool {
+  path == head_path(folder) and sealed.spells(contents, mark) and durable
+}
+
+pub spec fn has_saved_head(folder: Path, mark: Mark) -> Bool {
+  any io.save(path, contents, durable) returned _ { is_head(folder, mark, path, contents, durable) }
 }
 
 pub fn Journal.append(edit self, edit turn: Turn, entry: [u8]) {
   // The head only moves once the log is synced, and this only returns once both are on disk.
   claim before io.save(_, _, _) { io.Appender.sync returned _ }
   claim before io.Appender.add(_, _) { not io.Appender.sync called }
-  claim if succeeds { io.Appender.add returned _ and io.save returned _ }
+  claim if succeeds { io.Appender.add returned _ and has_saved_head(@folder, @end) }
+
+  // The head moves to just after this entry, which is where the synced log ends, and nowhere else.
+  claim before io.save(path, contents, durable) {
+    is_head(old @folder, (old @end).after(entry), path, contents, durable)
+  }
+
+  claim @end == if succeeds { (old @end).after(entry) } else { old @end }
+  claim if succeeds { turn.log.synced_size == @end.offset }
+
+  // No earlier entry is cut off, and files are changed in no other way.
+  claim before io.Appender.cut_to(_, size) {
+    size == old @end.offset and not io.Appender.add called
+  }
+
+  claim never uses files except [io.Appender.cut_to, io.Appender.add, io.Appender.sync, io.save]
 
   end = @end.after(entry)
   turn.log.cut_to(@end.offset)
@@ -91,9 +118,11 @@ pub fn Journal.append(edit self, edit turn: Turn, entry: [u8]) {
 // Makes sure that the entries which this run has read will survive a power cut. Their writer may
 // have been killed after it replaced the head, and before that was durable.
 pub fn Journal.confirm(self, _turn: Turn) {
-  claim if succeeds { io.save returned _ }
+  claim before io.save(path, contents, durable) { is_head(@folder, @end, path, contents, durable) }
+  claim if succeeds { has_saved_head(@folder, @end) }
+  claim never uses files except [io.save]
 
   @save_head(@end)
 }
 
-fn Journal.save_head(self, end: Mark) { io.save("{@folder}/head", sealed.encode(end)) }
+fn Journal.save_head(self, end: Mark) { io.save(head_path(@folder), sealed.encode(end)) }
