@@ -9,20 +9,58 @@ import crc
 import io
 import ./sealed
 
+part proofs/journal
+
 // A place between entries. The checksum covers all of the entries before it.
 pub data Mark { offset: Size, checksum: u64 }
 pub Mark is Bytes { is_saved = true }
 
 pub data Damaged { file: Text }
 
-// `end` is how far this run has read or written.
-pub type Journal { folder: Path, pub readonly end: Mark }
+// `end` is how far this run has read or written, and `entries` are all of those before it.
+pub type Journal {
+  pub readonly folder: Path,
+  pub readonly end: Mark,
+  pub readonly entries: ProofOnly<List<List<u8>>> = proof_only([]),
+}
+  claim @end.offset == size_in_log(@entries)
 
 // The right to write. Other runs wait for theirs until it's dropped.
 pub unique type Turn { log: io.Appender }
 
 // In the file, an entry comes after its size and before its mark's checksum, of 8 bytes each.
 const frame_bytes = 16
+
+pub spec fn size_in_log(entries: [List<u8>]) -> Int {
+  claim result >= 0
+
+  entries.sum(entry => entry.size + frame_bytes)
+}
+
+spec fn has_entry_at(log: [u8], offset: Int, entry: [u8]) -> Bool {
+  0 <= offset <= log.size - entry.size - frame_bytes
+    and little_endian(log[offset..offset + 8]) == entry.size
+    and log[offset + 8..offset + 8 + entry.size] == entry
+}
+
+// Whether a file's bytes begin with these entries. It leaves out their checksums.
+pub spec fn begins_with(log: [u8], entries: [List<u8>]) -> Bool {
+  claim if result { size_in_log(entries) <= log.size }
+
+  last = entries.last() else return true
+  earlier = entries[..entries.size - 1]
+  begins_with(log, earlier) and has_entry_at(log, size_in_log(earlier), last)
+}
+
+// A log can be read in only one way. So a run that has read as far as another wrote has every one
+// of its entries.
+pub proof fn no_entry_is_missed(log: [u8], written: [List<u8>], found: [List<u8>]) {
+  require begins_with(log, written), begins_with(log, found)
+  require size_in_log(written) <= size_in_log(found)
+  claim written.is_prefix_of(found)
+
+  entries_agree(log, written, found)
+}
 
 // Returns the names and contents of an empty journal's files. It can only be read with the same
 // `seed`, which ties it to the data that it's about.
@@ -40,14 +78,33 @@ pub fn Journal.new(take folder: Path, seed: u64) -> Journal {
 // Visits each entry that this run hasn't seen, with the mark after it. It needs no turn, since
 // nothing before the head ever changes. If it fails, don't rely on the entries that it visited.
 pub fn Journal.read_on<E>(edit self, visit: fn([u8], Mark) fails E) {
+  claim @folder == old @folder and (old @entries).is_prefix_of(@entries)
+
+  // It reads right up to the saved head, and its entries are those that the file has.
+  claim if succeeds { has_read_head(@folder, @end) }
+  claim every log: List<u8> {
+    if io.holds(log_path(@folder).display(), log) and begins_with(log, old @entries) {
+      begins_with(log, @entries)
+    }
+  }
+
+  claim never uses files except [files.read]
+
   head = sealed.decode<Mark>(io.read(head_path(@folder))) else fail Damaged { file: "head" }
-  log = io.open(log_path(@folder))
-  if log.size() < head.offset { fail Damaged { file: "log" } }
+  file = io.open(log_path(@folder))
+  if file.size() < head.offset { fail Damaged { file: "log" } }
 
   while @end.offset < head.offset {
-    (entry, end) = read_entry(log, @end, head.offset) else fail Damaged { file: "log" }
+    invariant @folder == old @folder and (old @entries).is_prefix_of(@entries)
+    invariant @end.offset == size_in_log(@entries)
+    invariant every log: List<u8> {
+      if io.holds(file.name, log) and begins_with(log, old @entries) { begins_with(log, @entries) }
+    }
+
+    (entry, end) = read_entry(file, @end, head.offset) else fail Damaged { file: "log" }
     visit(entry, end)
     @end = end
+    @entries = proof_only(@entries + [entry])
   }
 
   if @end != head { fail Damaged { file: "log" } }
@@ -55,11 +112,17 @@ pub fn Journal.read_on<E>(edit self, visit: fn([u8], Mark) fails E) {
 
 // Returns the entry at `start` and the mark after it, or none unless it's sound and ends by
 // `limit`.
-fn read_entry(log: io.File, start: Mark, limit: Size) -> (List<u8>, Mark)? {
-  size = try (try log.read_exact(start.offset, 8)).le64(0)
+fn read_entry(file: io.File, start: Mark, limit: Size) -> (List<u8>, Mark)? {
+  claim if succeeds and result is some((entry, end)) {
+    end.offset == start.offset + entry.size + frame_bytes and every log: List<u8> {
+      if io.holds(file.name, log) { has_entry_at(log, start.offset, entry) }
+    }
+  }
+
+  size = try (try file.read_exact(start.offset, 8)).le64(0)
   if i128(size) > limit - start.offset - frame_bytes { return none }
 
-  var entry = try log.read_exact(start.offset + 8, Int(size) + 8)
+  var entry = try file.read_exact(start.offset + 8, Int(size) + 8)
   checksum = entry.split_off(Int(size)).le64(0)
   end = start.after(entry)
   if checksum == end.checksum { (entry, end) } else { none }
@@ -72,6 +135,11 @@ fn Mark.after(self, entry: [u8]) -> Mark {
 
 // Waits until no other run is writing, and then reads on to the last entry.
 pub fn Journal.take_turn<E>(edit self, visit: fn([u8], Mark) fails E) -> Turn {
+  // The head is read while no other run can move it, and the turn is at this journal's own log.
+  claim before io.read(_, _) { io.open_appender returned _ }
+  claim if succeeds { has_read_head(@folder, @end) }
+  claim if succeeds { result.log.file.name == log_path(@folder).display() }
+
   turn = Turn { log: io.open_appender(log_path(@folder)) }
   @read_on(visit)
   turn
@@ -80,6 +148,14 @@ pub fn Journal.take_turn<E>(edit self, visit: fn([u8], Mark) fails E) -> Turn {
 // Whether a call of `io.save` with these arguments makes `mark` the head, through a power cut too.
 spec fn is_head(folder: Path, mark: Mark, path: Path, contents: [u8], durable: Bool) -> Bool {
   path == head_path(folder) and sealed.spells(contents, mark) and durable
+}
+
+pub spec fn has_read_head(folder: Path, mark: Mark) -> Bool {
+  any io.read(path, _) returned contents {
+    path == head_path(folder) and every saved: Mark {
+      if sealed.spells(contents, saved) { saved == mark }
+    }
+  }
 }
 
 pub spec fn has_saved_head(folder: Path, mark: Mark) -> Bool {
@@ -100,6 +176,24 @@ pub fn Journal.append(edit self, edit turn: Turn, entry: [u8]) {
   claim @end == if succeeds { (old @end).after(entry) } else { old @end }
   claim if succeeds { turn.log.synced_size == @end.offset }
 
+  // The file then has the earlier entries and this one.
+  claim @folder == old @folder
+  claim @entries == if succeeds { old @entries + [entry] } else { old @entries }
+  claim every found: List<u8> {
+    was = (old turn.log).contents(found)
+    if succeeds and was.size == old turn.log.size and begins_with(was, old @entries) {
+      begins_with(turn.log.contents(found), @entries)
+    }
+  } by {
+    entry_is_added(
+      (old turn.log).contents(found),
+      turn.log.contents(found),
+      old @entries,
+      entry,
+      @end.checksum,
+    )
+  }
+
   // No earlier entry is cut off, and files are changed in no other way.
   claim before io.Appender.cut_to(_, size) {
     size == old @end.offset and not io.Appender.add called
@@ -113,6 +207,7 @@ pub fn Journal.append(edit self, edit turn: Turn, entry: [u8]) {
   turn.log.sync()
   @save_head(end)
   @end = end
+  @entries = proof_only(@entries + [entry])
 }
 
 // Makes sure that the entries which this run has read will survive a power cut. Their writer may
