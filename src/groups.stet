@@ -32,6 +32,10 @@ pub spec fn Groups.is_sum_of(self, release: Size, selection: Selection) -> Bool 
   }
 }
 
+pub spec fn Groups.has_sum_of(self, selection: Selection) -> Bool {
+  any release in 0..@release_count { @is_sum_of(release, selection) }
+}
+
 // Whether these are the equations of `earlier`, followed by one for the sum of `selection`.
 pub spec fn Groups.follows(self, earlier: Groups, selection: Selection) -> Bool {
   @group_of.size == earlier.group_of.size

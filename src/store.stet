@@ -6,7 +6,9 @@ import io
 import system
 import ./amounts { Amounts, Total }
 import ./elimination { Basis }
+import ./evidence { reveals_a_record }
 import ./gate { Gate }
+import ./groups { Groups }
 import ./journal { Damaged, Journal, Mark }
 import ./query
 import ./returns { Returns }
@@ -30,6 +32,18 @@ pub type Store {
   journal: Journal,
   gate: Gate,
   checkpointed_releases: Size,
+}
+  // The gate knows of every release that this run has read or written, and of no other.
+  claim @gate.groups.group_of.size == @returns.attributes.record_count
+  claim are_sums_of(@gate.groups, @journal.entries)
+
+// Whether each entry has one equation, which is the sum of the records that it names.
+spec fn are_sums_of(groups: Groups, entries: [List<u8>]) -> Bool {
+  groups.release_count == entries.size and every release, entry in entries {
+    entry.size <= Size.max_items()
+      and selection_in(entry, groups.group_of.size) is some(selection)
+      and groups.is_sum_of(release, selection)
+  }
 }
 
 pub type Answer = total(Total) | refused
@@ -61,6 +75,8 @@ pub fn each_release<E>(folder: Path, visit: fn(Release) fails E) {
 }
 
 pub fn Store.open(folder: Path) -> Store {
+  claim if succeeds { result.journal.folder == folder }
+
   var (returns, log) = open_files(folder)
   checkpoint = read_checkpoint(folder)
 
@@ -139,6 +155,31 @@ pub fn Store.ask(edit self, text: Str) -> Answer {
   // The answer is a refusal exactly when the gate's is, and then no amount has been added up.
   claim if succeeds { (result is :refused) == (Gate.decide returned :refused(_)) }
   claim if succeeds and result is :refused { Amounts.total never called }
+
+  // No release is forgotten and no return changes, even if this fails.
+  claim (old @journal.entries).is_prefix_of(@journal.entries) and @returns == old @returns
+  claim @journal.folder == old @journal.folder
+
+  // A total is of the records that the query selects. The gate knows of that sum from now on, and
+  // the head that's on disk covers it.
+  claim if succeeds and result is :total(total) {
+    selected = query.select(text, @returns.attributes)
+    total == @returns.amounts.total(selected)
+      and @gate.groups.has_sum_of(selected)
+      and journal.has_saved_head(@journal.folder, @journal.end)
+  }
+
+  // After a new release, the whole history reveals no record.
+  claim if succeeds and Journal.append called { not reveals_a_record(@gate.groups) }
+
+  // A query is refused only if its sum would reveal a record along with that history, and then
+  // nothing is written.
+  claim if succeeds and result is :refused {
+    selected = query.select(text, @returns.attributes)
+    Journal.append never called and any groups: Groups {
+      groups.follows(@gate.groups, selected) and reveals_a_record(groups)
+    }
+  }
 
   selection = query.select(text, @returns.attributes)
   var turn = @journal.take_turn((entry, _) => replay(edit @gate, entry))
