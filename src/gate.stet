@@ -49,7 +49,8 @@ pub fn Gate.decide(self, selection: Selection) -> Decision uses nothing {
     groups.follows(@groups, selection) and reveals_a_record(groups)
   }
 
-  // It counts as a repeat only if exactly these records have been summed before.
+  // It's a repeat if and only if exactly these records have been summed before.
+  claim (result is :repeat(_)) == @groups.has_sum_of(selection)
   claim if result is :repeat(release) { @groups.is_sum_of(release, selection) }
 
   if @groups.find_release(selection) is some(release) { return :repeat(release) }
@@ -61,5 +62,29 @@ pub fn Gate.decide(self, selection: Selection) -> Decision uses nothing {
     :hidden(shift) if shift.hides_every_record(next.groups) => :allowed(next)
     :revealed(attack) if attack.works(next.groups) => :refused(proof_only(next.groups))
     else => panic("the elimination gave false evidence")
+  }
+}
+
+// A refusal depends only on which records are selected, now and in the earlier releases. So a false
+// elimination, as from a forged checkpoint, can stop a decision but can't change it.
+pub proof fn only_the_records_matter(a: Gate, b: Gate, selection: Selection) {
+  require a.groups.has_same_sums(b.groups), selection.record_count == a.groups.group_of.size
+  claim if a.decide(selection) returns first and b.decide(selection) returns second {
+    (first is :refused(_)) == (second is :refused(_))
+  }
+
+  prove every release in 0..a.groups.release_count {
+    a.groups.is_sum_of(release, selection) == b.groups.is_sum_of(release, selection)
+  }
+
+  prove every next_a: Groups {
+    every next_b: Groups {
+      if next_a.follows(a.groups, selection) and next_b.follows(b.groups, selection) {
+        reveals_a_record(next_a) == reveals_a_record(next_b)
+      }
+    }
+  } by {
+    evidence.same_sums_reveal_alike(next_a, next_b)
+    evidence.same_sums_reveal_alike(next_b, next_a)
   }
 }

@@ -48,6 +48,17 @@ pub spec fn Groups.follows(self, earlier: Groups, selection: Selection) -> Bool 
     }
 }
 
+// Whether both have the same equations, however their groups are numbered.
+pub spec fn Groups.has_same_sums(self, other: Groups) -> Bool {
+  @group_of.size == other.group_of.size
+    and @release_count == other.release_count
+    and every release in 0..@release_count {
+      every record in 0..@group_of.size {
+        @coefficient(release, record) == other.coefficient(release, record)
+      }
+    }
+}
+
 pub fn Groups.new(record_count: Size) -> Groups {
   require record_count > 0
   claim result.group_of.size == record_count and result.release_count == 0
@@ -74,8 +85,17 @@ pub fn Groups.add(edit self, selection: Selection) {
 pub fn Groups.find_release(self, selection: Selection) -> Size? {
   require selection.record_count == @group_of.size
   claim if result is some(release) { @is_sum_of(release, selection) }
+  claim if result is none { not @has_sum_of(selection) }
 
   counts = @count_selected(selection)
+  prove every release in 0..@release_count {
+    every at, group in @all {
+      if @is_sum_of(release, selection) { group.matches(release, counts[at]) }
+    }
+  } by {
+    sum_splits_no_group(self, release, selection, at)
+  }
+
   for release in 0..@release_count {
     // One selected record rules out most releases, without a look at the other groups.
     first = selection.records.first().map(record => @group_of[record])
@@ -88,10 +108,9 @@ pub fn Groups.find_release(self, selection: Selection) -> Size? {
 
 // Whether a release treated this group as a selection of `count` of its records does.
 fn Group.matches(self, release: Size, count: Size) -> Bool {
-  claim if result {
-    (count == 0 and @releases.count_of(release) == 0)
-      or (count == @size and @releases.count_of(release) == 1)
-  }
+  claim result
+    == ((count == 0 and @releases.count_of(release) == 0)
+      or (count == @size and @releases.count_of(release) == 1))
 
   times = @releases.count(each => each == release)
   (count == 0 and times == 0) or (count == @size and times == 1)

@@ -165,3 +165,16 @@ proof fn shift_hides(groups: Groups, amounts: [Int]) {
     shift_defeats(groups, amounts, combination.weights, record)
   }
 }
+
+pub proof fn same_sums_reveal_alike(a: Groups, b: Groups) {
+  require a.has_same_sums(b)
+  claim if reveals_a_record(a) { reveals_a_record(b) }
+
+  prove every combination: Combination {
+    every record in 0..a.group_of.size {
+      if combination.weights.size == a.release_count {
+        share(a, combination.weights, record) == share(b, combination.weights, record)
+      }
+    }
+  }
+}

@@ -1,4 +1,4 @@
-// The terms and the lemma that show that splitting groups keeps every equation.
+// The terms and the lemmas that show that splitting groups keeps every equation.
 part of groups
 
 // How many of these records are in the group.
@@ -20,6 +20,37 @@ proof fn members_fit(group_of: [Size], records: [Size], group: Size, end: Int, o
       members_fit(group_of, records[..records.size - 1], group, end - 1, other)
     } else {
       members_fit(group_of, records, group, end - 1, other)
+    }
+  }
+}
+
+// The records of a release are whole groups.
+proof fn sum_splits_no_group(groups: Groups, release: Size, selection: Selection, at: Size) {
+  require at < groups.all.size, selection.record_count == groups.group_of.size
+  require groups.is_sum_of(release, selection)
+
+  spec count = members(groups.group_of, selection.records, at)
+  spec times = groups.all[at].releases.count_of(release)
+  claim (count == 0 and times == 0) or (count == groups.all[at].size and times == 1)
+
+  count_of_positive(groups.group_of, at)
+  if times == 1 {
+    members_fill(groups.group_of, selection.records, at, groups.group_of.size)
+  }
+}
+
+// If all of a group's records before `end` are selected, then all of them are counted.
+proof fn members_fill(group_of: [Size], records: [Size], group: Size, end: Int) {
+  require 0 <= end <= group_of.size, is_rising(records), every record in records { record < end }
+  require every record in 0..end { group_of[record] != group or records.has(record) }
+  claim members(group_of, records, group) == group_of[..end].count_of(group)
+  decreases end
+
+  if end > 0 {
+    if records.size > 0 and records[records.size - 1] == end - 1 {
+      members_fill(group_of, records[..records.size - 1], group, end - 1)
+    } else {
+      members_fill(group_of, records, group, end - 1)
     }
   }
 }
