@@ -139,6 +139,7 @@ pub fn Journal.take_turn<E>(edit self, visit: fn([u8], Mark) fails E) -> Turn {
   claim before io.read(_, _) { io.open_appender returned _ }
   claim if succeeds { has_read_head(@folder, @end) }
   claim if succeeds { result.log.file.name == log_path(@folder).display() }
+  claim never uses files except [files.read, io.open_appender]
 
   turn = Turn { log: io.open_appender(log_path(@folder)) }
   @read_on(visit)

@@ -4,13 +4,25 @@ import io
 import printf
 import system
 import ./amounts { Amounts }
-import ./journal { Damaged }
+import ./journal { Damaged, Journal }
 import ./query { InvalidQuery }
 import ./returns { Returns }
 import ./store { Store }
 
 // No command can add up amounts without going through the gate and the journal.
 claim never uses Amounts.total except [Store.ask]
+
+// Nor can one add to the history, or change a store's files in a way of its own.
+claim never uses Journal.append except [Store.ask]
+
+claim never uses files except [
+  files.read,
+  store.create,
+  Store.save_checkpoint,
+  Journal.take_turn,
+  Journal.append,
+  Journal.confirm,
+]
 
 // Releases totals of business returns, unless they would reveal one record's amount.
 type Command =
@@ -55,6 +67,13 @@ fn init(folder: cli.File, file: cli.File, amount_column: Str) -> Outcome {
 }
 
 fn sum(folder: Path, query: Str) -> Outcome {
+  // It prints nothing but the total that the store has released for this query.
+  claim before io.write_stdout(shown) {
+    last Store.ask(_, query) returned :total(total) and shown == "{total}\n"
+  }
+
+  claim if succeeds { (result is :refused) == (Store.ask returned :refused) }
+
   var opened = Store.open(folder)
   outcome = match opened.ask(query) {
     :refused => complain(:refused, "refused: that total would reveal a single record's amount")
@@ -90,6 +109,16 @@ fn batch(folder: Path) -> Outcome {
 }
 
 fn reply_to(edit opened: Store, line: [u8]) -> Text {
+  // The reply is the store's answer to this line.
+  claim if succeeds {
+    any Store.ask(_, asked) returned answer {
+      asked.bytes == line and match answer {
+        :total(total) => result == "{total}"
+        :refused => result == "refused"
+      }
+    }
+  }
+
   query = line.utf8() else fail InvalidQuery { message: "it isn't UTF-8" }
   match opened.ask(query) {
     :total(total) => "{total}"

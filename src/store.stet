@@ -91,18 +91,27 @@ pub fn Store.open(folder: Path) -> Store {
   Store { folder, returns, journal: log, gate, checkpointed_releases }
 }
 
+fn checkpoint_path(folder: Path) -> Path { "{folder}/checkpoint" }
+
 // Returns none if it's missing or damaged, as it may be after a power cut.
 fn read_checkpoint(folder: Path) -> Checkpoint? {
-  contents = io.read("{folder}/checkpoint") catch io.Error { reason: :missing, .. } { return none }
+  contents = io.read(checkpoint_path(folder)) catch io.Error { reason: :missing, .. } {
+    return none
+  }
+
   sealed.decode<Checkpoint>(contents)
 }
 
 // Saves this run's elimination, if it got further than the checkpoint that it started from.
 pub fn Store.save_checkpoint(edit self) {
+  // It writes no other file.
+  claim before io.save(path, _, _) { path == checkpoint_path(old @folder) }
+  claim never uses files except [io.save]
+
   if @gate.basis.release_count == @checkpointed_releases { return }
 
   checkpoint = Checkpoint { mark: @journal.end, basis: @gate.basis }
-  io.save("{@folder}/checkpoint", sealed.encode(checkpoint), durable: false)
+  io.save(checkpoint_path(@folder), sealed.encode(checkpoint), durable: false)
   @checkpointed_releases = @gate.basis.release_count
 }
 
