@@ -23,6 +23,8 @@
   to the history. Refusals aren't recorded.
 - A query that selects no records is released, as 0.00.
 - A release counts once it's recorded, even if a crash or a closed pipe keeps its total from anyone.
+  If its run died before the record was durable, a power cut may still undo it, and a query that was
+  refused because of it is then answered.
 - Each row of the CSV is one record, and it's the rows that are protected, so give a firm one row.
 - `init` needs at least one record, and refuses a folder that exists. It rejects an amount that's
   blank, would need rounding, or is beyond 92 quadrillion. Amounts may be negative.

@@ -2,8 +2,8 @@
 import tasks
 import ./plain
 import server/scenarios {
-  CommandResult, check_all_or_nothing, check_concurrent, power_loss, set_disk_fault,
-  read_file_bytes, remove_file, run_command, start_command, wait_for, write_file,
+  CommandResult, HostProcess, becomes_true, check_all_or_nothing, check_concurrent, power_loss,
+  set_disk_fault, read_file_bytes, remove_file, run_command, start_command, wait_for, write_file,
 }
 
 const firms = """
@@ -216,17 +216,28 @@ test "whatever fails, a total that was shown is never forgotten" with scenarios 
   })
 }
 
-table Concurrent | arguments: Str {
-  everyone       | "sum s all"
-  all_but_one    | "sum s firm!=Elm"
-  history        | "history s"
+// A batch takes a turn for each query, so only one with a single query is a single step.
+table Concurrent       | arguments: Str    | input: Str {
+  everyone             | "sum s all"       | ""
+  all_but_one          | "sum s firm!=Elm" | ""
+  batch_of_everyone    | "batch s"         | "all\n"
+  batch_of_all_but_one | "batch s"         | "firm != Elm\n"
+  history              | "history s"       | ""
 }
 
 test "two commands at once act as if one ran after the other" (
   first: Concurrent,
   second: Concurrent,
 ) with scenarios {
-  with_store(() => check_concurrent(first.arguments, second.arguments, reads: ["history s"]))
+  with_store(
+    () => check_concurrent(
+      first.arguments,
+      second.arguments,
+      reads: ["history s"],
+      first_input: first.input,
+      second_input: second.input,
+    )
+  )
 }
 
 test "whatever fails, three researchers at once don't all get their part of an attack"
@@ -244,6 +255,118 @@ test "whatever fails, three researchers at once don't all get their part of an a
     }
 
     expect answered == 2
+  })
+}
+
+// Returns the queries in the history, oldest first.
+fn recorded_queries() -> List<Text> {
+  reply = run_command("history s")
+  expect reply.exit_code == 0
+  reply.stdout.lines().map(line => copy line.cut_text(": ").1 else panic("each line has a query"))
+}
+
+// Returns an open batch's reply to one more query, or none if it has ended.
+fn ask_in(session: HostProcess, query: Str) -> Text? {
+  earlier = session.stdout().lines().size
+  session.type_text("{query}\n")
+  wait_for(1h, () => session.stdout().lines().size > earlier or session.exit_code() is not none)
+  session.stdout().lines().get(earlier)
+}
+
+test "whatever fails, a batch's replies are right and its totals are never forgotten"
+    with scenarios {
+  set_time_limit(120s)
+  input = "all\nfirm != Elm\nregion = south\nall\nfirm in (Ash, Birch)\n"
+  replies = "3123.75\nrefused\n3.50\n3123.75\nrefused\n"
+  with_store(() => {
+    reply = simulate(() => run_command("batch s", input))
+    power_loss()
+
+    expect replies.starts_with(reply.stdout)
+    if reply.exit_code == 0 { expect reply.stdout == replies }
+    if reply.stdout.contains("3123.75") { expect recorded_queries().has("all") }
+    if reply.stdout.contains("3.50") { expect recorded_queries().has("region = south") }
+
+    expect run_command("batch s", input) == CommandResult { stdout: replies }
+    expect recorded_queries() == ["all", "region = south"]
+  })
+}
+
+// The other run may die at any point of its release, while the batch's gate is from before it.
+test "whatever fails, an open batch agrees with the history that another run leaves"
+    with scenarios {
+  set_time_limit(120s)
+  (query, total) = each(("all", "3123.75"), ("firm != Ash", "3023.50"))
+  with_store(() => {
+    session = start_command("batch s")
+    expect ask_in(session, "region = south") == "3.50"
+    head = read_file_bytes("s/head")
+    (other, was_recorded, reply) =
+      simulate(() => (ask("all"), read_file_bytes("s/head") != head, ask_in(session, query)))
+    power_loss()
+
+    if reply is some(line) {
+      expect line == if was_recorded and query != "all" { "refused" } else { total }
+    }
+
+    recorded = recorded_queries()
+    expect recorded is ["region = south"] | ["region = south", _]
+    if other.stdout != "" { expect recorded.has("all") }
+    if reply == total { expect recorded.has(query) }
+  })
+}
+
+// Any two of these are harmless, and all three give away each of the firms.
+table Pair    | query: Str               | total: Str {
+  ash_birch   | "firm in (Ash, Birch)"   | "120.25"
+  birch_cedar | "firm in (Birch, Cedar)" | "3020.00"
+  ash_cedar   | "firm in (Ash, Cedar)"   | "3100.25"
+}
+
+test "whatever fails, three batches at once don't get all of an attack between them"
+    with scenarios {
+  set_time_limit(120s)
+  asked = List.filled_by(3, at => [Pair.all[at], Pair.all[(at + 1) % 3]])
+  with_store(() => {
+    replies = simulate(() => tasks.map(asked, pairs => {
+      run_command("batch s", input: pairs.map(pair => pair.query).join("\n"))
+    }))
+
+    power_loss()
+
+    recorded = recorded_queries()
+    log = read_file_bytes("s/log") else panic("the log exists")
+    expect recorded.size <= 2
+    for batch, reply in replies {
+      if reply.exit_code == 0 { expect reply.stdout.lines().size == 2 }
+      for at, line in reply.stdout.lines() {
+        pair = asked[batch][at]
+        if recorded.has(pair.query) {
+          expect line == pair.total
+        } else {
+          // The power cut may have put the head back before a release that nobody was shown.
+          expect line == "refused"
+          expect Pair.all.all(other => other == pair or log.contains(other.query))
+          expect recorded.size == 2 or replies.any(each => each.exit_code != 0)
+        }
+      }
+    }
+
+    expect Pair.all.count(pair => ask(pair.query) == answer(pair.total)) == 2
+  })
+}
+
+test "an open batch stops when its history is damaged" with scenarios {
+  path = each("s/log", "s/head")
+  damage = each(Damage.all)
+  with_store(() => {
+    session = start_command("batch s")
+    expect ask_in(session, "firm = Ash") == "refused"
+    expect ask("all") == answer("3123.75")
+    damage.apply(path)
+
+    expect ask_in(session, "firm != Elm") is none and session.exit_code() == 3
+    expect ask("all").exit_code == 3
   })
 }
 
