@@ -34,5 +34,7 @@
   Parentheses and `not` nest about 200 deep.
 - A refusal doesn't change a batch's exit code. A batch goes on after an invalid or blank line, and
   then exits with 2.
+- An open batch stops at its next query if the log or the head has been damaged. If part of the log
+  that it has read decays with no change to the file's size or times, only later runs notice.
 - Nothing can tell that a store, or just its `head`, was put back from an older copy. That forgets
   the later releases, so never do it.

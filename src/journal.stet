@@ -20,8 +20,10 @@ pub data Damaged { file: Text }
 // `end` is how far this run has read or written, and `entries` are all of those before it.
 pub type Journal {
   pub readonly folder: Path,
+  seed: u64,
   pub readonly end: Mark,
   pub readonly entries: ProofOnly<List<List<u8>>> = proof_only([]),
+  bookmark: io.Bookmark? = none,  // The log as this run's last turn left it.
 }
   claim @end.offset == size_in_log(@entries)
 
@@ -72,7 +74,7 @@ fn head_path(folder: Path) -> Path { "{folder}/head" }
 fn log_path(folder: Path) -> Path { "{folder}/log" }
 
 pub fn Journal.new(take folder: Path, seed: u64) -> Journal {
-  Journal { folder, end: Mark { offset: 0, checksum: seed } }
+  Journal { folder, seed, end: Mark { offset: 0, checksum: seed } }
 }
 
 // Visits each entry that this run hasn't seen, with the mark after it. It needs no turn, since
@@ -141,9 +143,23 @@ pub fn Journal.take_turn<E>(edit self, visit: fn([u8], Mark) fails E) -> Turn {
   claim if succeeds { result.log.file.name == log_path(@folder).display() }
   claim never uses files except [files.read, io.open_appender]
 
-  turn = Turn { log: io.open_appender(log_path(@folder)) }
+  turn = Turn { log: io.open_appender(log_path(@folder), @bookmark.take()) }
+  if turn.log.change is :other { @check_from_start() }
   @read_on(visit)
   turn
+}
+
+// Fails if any entry is damaged, even one that was sound when this run read it.
+fn Journal.check_from_start(self) {
+  var again = Journal.new(@folder, @seed)
+  again.read_on((_, _) => {})
+}
+
+// Lets other runs in. Dropping the turn does too, but the next one then has to check the whole log.
+pub fn Journal.end_turn(edit self, take turn: Turn) {
+  claim never uses files except [io.Appender.into_bookmark]
+
+  @bookmark = (take turn.log).into_bookmark()
 }
 
 // Whether a call of `io.save` with these arguments makes `mark` the head, through a power cut too.

@@ -22,6 +22,7 @@ claim never uses files except [
   Journal.take_turn,
   Journal.append,
   Journal.confirm,
+  Journal.end_turn,
 ]
 
 // Releases totals of business returns, unless they would reveal one record's amount.

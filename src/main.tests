@@ -359,10 +359,12 @@ test "whatever fails, three batches at once don't get all of an attack between t
 test "an open batch stops when its history is damaged" with scenarios {
   path = each("s/log", "s/head")
   damage = each(Damage.all)
+  has_read_the_release = each(false, true)
   with_store(() => {
     session = start_command("batch s")
     expect ask_in(session, "firm = Ash") == "refused"
     expect ask("all") == answer("3123.75")
+    if has_read_the_release { expect ask_in(session, "all") == "3123.75" }
     damage.apply(path)
 
     expect ask_in(session, "firm != Elm") is none and session.exit_code() == 3

@@ -146,8 +146,12 @@ fn replay(edit gate: Gate, entry: [u8]) {
 
 // Returns the total of the records that a query selects, or refuses to.
 pub fn Store.ask(edit self, text: Str) -> Answer {
-  // The gate only decides once this run has its turn, and so has read every earlier release.
-  claim before Gate.decide(_, _) { Journal.take_turn returned _ }
+  // The gate only decides while this run has its turn, and so has read every earlier release.
+  claim before Gate.decide(_, _) {
+    Journal.take_turn returned _ and Journal.end_turn never called
+  }
+
+  claim if succeeds { Journal.end_turn called }
 
   // Amounts are only added up once the gate has passed that very selection, and the journal has
   // reached the disk.
@@ -194,7 +198,10 @@ pub fn Store.ask(edit self, text: Str) -> Answer {
   var turn = @journal.take_turn((entry, _) => replay(edit @gate, entry))
   @gate.catch_up()
   match @gate.decide(selection) {
-    :refused(_) => return :refused
+    :refused(_) => {
+      @journal.end_turn(turn)
+      return :refused
+    }
     :repeat(_) => @journal.confirm(turn)
     :allowed(next) => {
       @journal.append(edit turn, encode_release(text, selection))
@@ -202,5 +209,6 @@ pub fn Store.ask(edit self, text: Str) -> Answer {
     }
   }
 
+  @journal.end_turn(turn)
   :total(@returns.amounts.total(selection))
 }
