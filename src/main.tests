@@ -374,20 +374,29 @@ test "an open batch stops when its history is damaged" with scenarios {
 
 type Money = Decimal(2)
 
+// Makes a store in the folder s, whose records have these amounts and the ids 0, 1, 2 and so on.
+fn init_with(cents: [Int]) -> CommandResult {
+  var file = "id,amount\n"
+  for id, units in cents { file.add("{id},{Money.units(units)}\n") }
+  write_file("drawn.csv", file)
+  run_command("init s drawn.csv --amount amount")
+}
+
+fn query_for(is_selected: [Bool]) -> Text {
+  ids = List.filled_by(is_selected.size, id => id).filter(id => is_selected[id])
+  "id in (nobody{ids.map(id => ", {id}").join("")})"
+}
+
 // The model's refusals never look at the amounts.
 test "matches a plain model, whatever the amounts" (cents: [i32; 5], queries: List<[Bool; 5]>)
     with scenarios {
-  var file = "id,amount\n"
-  for id, units in cents { file.add("{id},{Money.units(units)}\n") }
-
   with_tool(() => {
-    write_file("drawn.csv", file)
-    expect run_command("init s drawn.csv --amount amount").exit_code == 0
+    expect init_with(cents.map(units => Int(units))).exit_code == 0
 
     var released = List<List<Bool>>()
     for query in queries.first_items(8) {
       ids = List.filled_by(5, id => id).filter(id => query[id])
-      reply = ask("id in (nobody{ids.map(id => ", {id}").join("")})")
+      reply = ask(query_for(query))
       if plain.reveals_a_record(released + [copy query[..]], 5) {
         expect reply == refusal
       } else {
@@ -396,4 +405,107 @@ test "matches a plain model, whatever the amounts" (cents: [i32; 5], queries: Li
       }
     }
   })
+}
+
+// What a researcher may send: a choice of records, or a mistake, which may be a try at the amounts.
+type Request = records([Bool; 5]) | mistake(Mistake)
+
+table Mistake     | query: Str {
+  by_amount       | "amount > 0"
+  by_exact_amount | "id = 0 or amount = 0.00"
+  unfinished      | "id in (0, 1"
+}
+
+fn Request.query(self) -> Text {
+  match self {
+    :records(is_selected) => query_for(is_selected)
+    :mistake(mistake) => mistake.query
+  }
+}
+
+type StoreFile = returns | log | head | checkpoint
+
+type Step = sum(Request) | batch(Request, Request, Request) | sum_on_full_disk(Request)
+
+type Steps = List<Step> where it.size <= 6
+
+// Returns a command's result with the word "total" in place of each total.
+fn without_totals(reply: CommandResult) -> CommandResult {
+  lines = reply.stdout.split('\n').map(line => {
+    is_total = line.contains(".") and line.trim_chars(ascii_set("-.0123456789")).is_empty()
+    if is_total { "total" } else { line }
+  })
+
+  CommandResult { ..reply, stdout: lines.join("\n") }
+}
+
+// Returns all that anyone is shown in a store's life, apart from the totals themselves.
+fn transcript(
+  cents: [Int],
+  steps: [Step],
+  damaged: StoreFile,
+  damage: Damage,
+) -> List<CommandResult> {
+  var replies = List<CommandResult>()
+  with_tool(() => {
+    replies.push(init_with(cents))
+    for step in steps {
+      match step {
+        :sum(request) => replies.push(ask(request.query()))
+        :batch(a, b, c) =>
+          replies.push(run_command("batch s", input: "{a.query()}\n{b.query()}\n{c.query()}\n"))
+        :sum_on_full_disk(request) => {
+          set_disk_fault(:full, optional: true)
+          replies.push(ask(request.query()))
+          set_disk_fault(:ok)
+        }
+      }
+
+      replies.push(run_command("history s"))
+    }
+
+    path = "s/{damaged.name}"
+    if read_file_bytes(path) is some([_, ..]) { damage.apply(path) }
+    replies.push(ask("all"))
+    replies.push(run_command("history s"))
+  })
+
+  replies.map(without_totals)
+}
+
+test "two stores that differ only in their amounts differ only in their totals" (
+  first: [Int; 5],
+  second: [Int; 5],
+  steps: Steps,
+  damaged: StoreFile,
+  damage: Damage,
+) with scenarios {
+  expect transcript(first, steps, damaged, damage) == transcript(second, steps, damaged, damage)
+}
+
+test "zeros, ties, one dominant firm and huge amounts show only in the totals" with scenarios {
+  odd: [Int; 5] = each(
+    [0; 5],
+    [7; 5],
+    [5, -5, 5, -5, 0],
+    [1_000_000_000, 1, 0, 0, 1],
+    [Int.max_value(); 5],
+    [Int.min_value(); 5],
+  )
+  pair = Request.records([true, true, false, false, false])
+  three = Request.records([true, true, true, false, false])
+  everyone = Request.records([true; 5])
+  steps: List<Step> = [
+    :sum(:records([true, false, false, false, false])),
+    :sum_on_full_disk(pair),
+    :sum(pair),
+    :sum(three),
+    :sum(:mistake(:by_amount)),
+    :batch(everyone, three, pair),
+    :batch(:mistake(:by_exact_amount), :records([false; 5]), everyone),
+  ]
+
+  shown = transcript(odd, steps, :returns, :changed)
+  expect shown == transcript([100, 2025, 350, 4, 999], steps, :returns, :changed)
+  expect shown.has(refusal) and shown.has(CommandResult { stdout: "total\nrefused\ntotal\n" })
 }
