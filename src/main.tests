@@ -407,6 +407,43 @@ test "matches a plain model, whatever the amounts" (cents: [i32; 5], queries: Li
   })
 }
 
+type Asker = first_batch | second_batch | lone_sum
+
+test "two open batches and lone sums keep the history that a plain model does" (
+  queries: List<(Asker, [Bool; 5])>,
+) with scenarios {
+  // No two selections of these have the same total.
+  cents = [1, 2, 4, 8, 16]
+  with_tool(() => {
+    expect init_with(cents).exit_code == 0
+    (first, second) = (start_command("batch s"), start_command("batch s"))
+
+    var released = List<List<Bool>>()
+    for (asker, is_selected) in queries.first_items(10) {
+      query = query_for(is_selected)
+      reply: Text? = match asker {
+        :first_batch => ask_in(first, query)
+        :second_batch => ask_in(second, query)
+        :lone_sum => {
+          shown = ask(query)
+          if shown == refusal { "refused" } else { shown.stdout.strip_suffix("\n") }
+        }
+      }
+
+      sum = copy is_selected[..]
+      if plain.reveals_a_record(released + [sum], 5) {
+        expect reply == "refused"
+      } else {
+        total = List.filled_by(5, id => cents[id] * Int(sum[id])).sum()
+        expect reply == "{Money.units(total)}"
+        _ = released.push_unique(sum)
+      }
+    }
+
+    expect recorded_queries() == released.map(sum => query_for(sum))
+  })
+}
+
 // What a researcher may send: a choice of records, or a mistake, which may be a try at the amounts.
 type Request = records([Bool; 5]) | mistake(Mistake)
 
