@@ -12,3 +12,7 @@ test "totals don't overflow" {
   expect total_of([Int.max_value(), Int.max_value()]) == "184467440737095516.14"
   expect total_of([Int.min_value(), Int.min_value()]) == "-184467440737095516.16"
 }
+
+test "a total is printed as an amount would be" (cents: Int) {
+  expect total_of([cents]) == "{Amount.units(cents)}"
+}

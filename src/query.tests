@@ -75,3 +75,82 @@ test "any text is a mistake, or selects what its opposite doesn't" (picks: List<
   records = selected(text) catch InvalidQuery(_) { return }
   expect (records + selected("not ({text})")).sorted() == [0, 1, 2, 3]
 }
+
+// A plain model of queries, which looks at one row at a time. With so few values, ties are common.
+type Value = Int where -2 <= it <= 2
+type Field = x | y
+type Row { x: Value?, y: Value? }
+
+type Model =
+  | all
+  | equal(Field, Value?)
+  | unequal(Field, Value?)
+  | among(Field, Value?, Value?)
+  | below(Field, Value)
+  | at_most(Field, Value)
+  | above(Field, Value)
+  | at_least(Field, Value)
+  | opposite(Model)
+  | both(Model, Model)
+  | either(Model, Model)
+
+fn Row.cell(self, field: Field) -> Value? {
+  if field is :x { @x } else { @y }
+}
+
+fn Model.selects(self, row: Row) -> Bool {
+  match self {
+    :all => true
+    :equal(field, value) => row.cell(field) == value
+    :unequal(field, value) => row.cell(field) != value
+    :among(field, a, b) => row.cell(field) == a or row.cell(field) == b
+    :below(field, bound) => row.cell(field) is some(value) and value < bound
+    :at_most(field, bound) => row.cell(field) is some(value) and value <= bound
+    :above(field, bound) => row.cell(field) is some(value) and value > bound
+    :at_least(field, bound) => row.cell(field) is some(value) and value >= bound
+    :opposite(inner) => not inner.selects(row)
+    :both(a, b) => a.selects(row) and b.selects(row)
+    :either(a, b) => a.selects(row) or b.selects(row)
+  }
+}
+
+// Returns a value as it's written, both in a query and in CSV.
+fn written(value: Value?) -> Text {
+  if value is some(number) { "{number}" } else { `""` }
+}
+
+// Returns the query's text, with only the parentheses that it needs.
+fn Model.query(self) -> Text {
+  match self {
+    :all => "all"
+    :equal(field, value) => "{field.name} = {written(value)}"
+    :unequal(field, value) => "{field.name} != {written(value)}"
+    :among(field, a, b) => "{field.name} in ({written(a)}, {written(b)})"
+    :below(field, bound) => "{field.name} < {bound}"
+    :at_most(field, bound) => "{field.name} <= {bound}"
+    :above(field, bound) => "{field.name} > {bound}"
+    :at_least(field, bound) => "{field.name} >= {bound}"
+    :opposite(inner) if inner is :both(_, _) => "not ({inner.query()})"
+    :opposite(inner) => "not {inner.operand()}"
+    :both(a, b) => "{a.operand()} and {b.operand()}"
+    :either(a, b) => "{a.query()} or {b.query()}"
+  }
+}
+
+fn Model.operand(self) -> Text {
+  if self is :either(_, _) { "({@query()})" } else { @query() }
+}
+
+test "a query selects the rows that a plain model does" (model: Model, rows: [Row; 8]) {
+  var file = "x,sales,y\n"
+  for record, row in rows {
+    file.add("{written(row.x)},{1 << record},{written(row.y)}\n")
+  }
+
+  returns = Returns.from_csv(file, "sales")
+
+  expected = List.filled_by(8, record => Size(record)).filter(record => model.selects(rows[record]))
+  selection = select(model.query(), returns.attributes)
+  expect selection.records == expected
+  expect returns.amounts.total(selection).cents == expected.sum(record => 100 << record)
+}
