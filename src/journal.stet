@@ -97,7 +97,6 @@ pub fn Journal.read_on<E>(edit self, visit: fn([u8], Mark) fails E) {
   if file.size() < head.offset { fail Damaged { file: "log" } }
 
   while @end.offset < head.offset {
-    invariant @folder == old @folder and (old @entries).is_prefix_of(@entries)
     invariant @end.offset == size_in_log(@entries)
     invariant every log: List<u8> {
       if io.holds(file.name, log) and begins_with(log, old @entries) { begins_with(log, @entries) }

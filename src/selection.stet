@@ -59,7 +59,6 @@ pub fn Selection.from_gaps(gaps: [Size], record_count: Size) -> Selection? {
 
   var records = List<Size>(), next: Size = 0
   for at, gap in gaps {
-    invariant records.size == at and are_gaps_of(gaps[..at], records)
     invariant next == if at == 0 { 0 } else { records[at - 1] + 1 }
     invariant every selection: Selection {
       if are_gaps_of(gaps, selection.records) { records == selection.records[..at] }

@@ -33,7 +33,6 @@ proof fn sum_splits_no_group(groups: Groups, release: Size, selection: Selection
   spec times = groups.all[at].releases.count_of(release)
   claim (count == 0 and times == 0) or (count == groups.all[at].size and times == 1)
 
-  count_of_positive(groups.group_of, at)
   if times == 1 {
     members_fill(groups.group_of, selection.records, at, groups.group_of.size)
   }

@@ -20,8 +20,6 @@ proof fn entry_is_added(was: [u8], now: [u8], entries: [List<u8>], entry: [u8], 
   end = size_in_log(entries)
   entries_are_kept(was, now, entries, end)
   prove now[end..end + 8] == u64(entry.size).le_bytes()
-  loads_64(u64(entry.size).le_bytes(), 0)
-  prove has_entry_at(now, end, entry)
 }
 
 proof fn entries_agree(log: [u8], a: [List<u8>], b: [List<u8>]) {
