@@ -73,6 +73,7 @@ fn sum(folder: Path, query: Str) -> Outcome {
     last Store.ask(_, query) returned :total(total) and shown == "{total}\n"
   }
 
+  claim never uses Stdout except [io.write_stdout]
   claim if succeeds { (result is :refused) == (Store.ask returned :refused) }
 
   var opened = Store.open(folder)

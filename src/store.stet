@@ -153,6 +153,11 @@ pub fn Store.ask(edit self, text: Str) -> Answer {
 
   claim if succeeds { Journal.end_turn called }
 
+  // It only writes or refuses from the head that it read in that turn, so the head never goes back.
+  claim before Journal.append(log, _, _) { journal.has_read_head(log.folder, log.end) }
+  claim before Journal.confirm(log, _) { journal.has_read_head(log.folder, log.end) }
+  claim if succeeds and result is :refused { journal.has_read_head(@journal.folder, @journal.end) }
+
   // Amounts are only added up once the gate has passed that very selection, and the journal has
   // reached the disk.
   claim before Amounts.total(_, summed) {
