@@ -64,21 +64,36 @@ at least with the cube of the number of releases.
 ## What's proved, and what's tested
 **Checked on every query, by checks that are proved right.** The elimination itself is only tested.
 If its evidence failed a check, the program would stop with no answer.
-- A new sum is allowed only if no linear combination of it and the sums that the gate knows of
-  gives one record's amount.
+- A new sum is released only if no linear combination of it and the sums in the log gives one
+  record's amount. A repeat isn't checked again.
 - It's refused only if some combination does.
 
 **Proved.**
-- Grouping records changes no equation, and a query only counts as a repeat if exactly its records
-  have been summed before.
-- A query is refused exactly when the gate refuses its records, and then nothing is added up. The
-  gate is given no amounts, and can't read a file.
-- Amounts are only added up after the gate has passed those records, and the release has been added
-  to the log, the log synced and the head saved. For a repeat, the head is saved again.
-- Adding up the selected amounts is exact, and can't overflow.
+- The gate has one equation for each release that its run has read or written, from one query to the
+  next, and even after a failure. Grouping records changes no equation.
+- A release's entry in the log gives back exactly the records that were summed.
+- Adding an entry keeps the earlier ones. The head moves only once the log is synced, to just after
+  that entry, by a durable save. For a repeat, the same head is saved again.
+- Before each decision, a run takes its turn and reads up to the head. Unless that fails, it then has
+  exactly the entries that the log does, provided that nothing else has changed them.
+- A query counts as a repeat if and only if exactly its records have been summed before.
+- Whether a decision is a refusal depends only on which records are selected, now and in earlier
+  releases, and they're selected by the public columns alone. A checkpoint can't change it. A refused
+  query adds nothing up, and nothing to the log.
+- Amounts are only added up after the gate has passed those records, and a head that covers their
+  release has been saved. The sum is exact, and can't overflow.
+- `sum` prints no total but the store's answer to its query, and a batch's reply to a valid line is
+  the store's answer to that line.
+- No command writes a file except to make a store, through the journal, or to save the checkpoint.
+
+Each proof is about one run, and trusts that locks, syncs and renames do what they promise.
 
 **Only tested.**
-- That what's written reads back, so that the gate knows of every earlier release. The tests
-  simulate kills, power cuts, failing disks, damaged files and commands that run at once.
-- Reading CSV, finding the records that a query selects, and printing a total.
+- That no release is lost from one run to the next. The tests put `sum` and `batch` through kills,
+  power cuts, failing disks and races.
+- That the checksums notice damage, and that a sound log passes them.
+- That messages, exit codes and the history say nothing about the amounts. The tests compare stores
+  that differ only in those. Nothing checks whether the time that an answer takes depends on them.
+- Reading CSV, finding the records that a query selects, writing a total in digits, and printing a
+  batch's replies in order.
 - The whole program, against two plain models, and on a million records.
