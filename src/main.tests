@@ -108,6 +108,16 @@ test "a store with a damaged or missing file answers nothing" with scenarios {
   })
 }
 
+test "an older head doesn't make the store forget a release" with scenarios {
+  with_store(() => {
+    head = read_file_bytes("s/head") else panic("init made it")
+    expect ask("all") == answer("3123.75")
+    write_file("s/head", head)
+
+    expect ask("firm != Elm") == refusal
+  })
+}
+
 test "a damaged or missing checkpoint is made again" with scenarios {
   damage = each(Damage.all)
   with_store(() => {
