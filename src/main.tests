@@ -346,7 +346,6 @@ test "whatever fails, three batches at once don't get all of an attack between t
     power_loss()
 
     recorded = recorded_queries()
-    log = read_file_bytes("s/log") else panic("the log exists")
     expect recorded.size <= 2
     for batch, reply in replies {
       if reply.exit_code == 0 { expect reply.stdout.lines().size == 2 }
@@ -355,10 +354,8 @@ test "whatever fails, three batches at once don't get all of an attack between t
         if recorded.has(pair.query) {
           expect line == pair.total
         } else {
-          // The power cut may have put the head back before a release that nobody was shown.
           expect line == "refused"
-          expect Pair.all.all(other => other == pair or log.contains(other.query))
-          expect recorded.size == 2 or replies.any(each => each.exit_code != 0)
+          expect Pair.all.all(other => other == pair or recorded.has(other.query))
         }
       }
     }
@@ -453,6 +450,48 @@ test "two open batches and lone sums keep the history that a plain model does" (
 
     expect recorded_queries() == released.map(sum => query_for(sum))
   })
+}
+
+// Each of these changes over a store's life.
+type ChangingFile = log | head | checkpoint
+
+test "a store with an older copy of one file forgets nothing, or answers nothing" (
+  file: ChangingFile,
+  earlier: List<[Bool; 5]>,
+  later: List<[Bool; 5]>,
+  last: [Bool; 5],
+  asks_open_batch: Bool,
+) with scenarios {
+  path = "s/{file.name}"
+  with_tool(() => {
+    expect init_with([1, 2, 4, 8, 16]).exit_code == 0
+    expect run_command("init twin drawn.csv --amount amount").exit_code == 0
+    (session, twin) = (start_command("batch s"), start_command("batch twin"))
+    expect_same_replies(session, twin, earlier.first_items(3))
+    older = read_file_bytes(path) else []
+    expect_same_replies(session, twin, later.first_items(3))
+    loses_entries = file is :log and read_file_bytes(path) != older
+    write_file(path, older)
+
+    listed = run_command("history s")
+    asker = if asks_open_batch { session } else { start_command("batch s") }
+    if loses_entries {
+      expect listed.exit_code == 3
+      expect ask_in(asker, query_for(last)) is none and asker.exit_code() == 3
+    } else {
+      expect listed == run_command("history twin")
+      expect_same_replies(asker, twin, [last])
+      expect read_file_bytes("s/log") == read_file_bytes("twin/log")
+      expect read_file_bytes("s/head") == read_file_bytes("twin/head")
+    }
+  })
+}
+
+fn expect_same_replies(session: HostProcess, twin: HostProcess, queries: [[Bool; 5]]) {
+  for query in queries {
+    expect ask_in(twin, query_for(query)) is some(reply)
+      and ask_in(session, query_for(query)) == reply
+  }
 }
 
 // What a researcher may send: a choice of records, or a mistake, which may be a try at the amounts.
