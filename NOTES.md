@@ -22,9 +22,9 @@
 - A query that selects the same records as an earlier release is answered again, and adds nothing
   to the history. Refusals aren't recorded.
 - A query that selects no records is released, as 0.00.
-- A release counts once it's recorded, even if a crash or a closed pipe keeps its total from anyone.
-  If its run died before the record was durable, a power cut may still undo it, and a query that was
-  refused because of it is then answered.
+- A release counts once it's whole in the log, even if a crash, a failing disk or a closed pipe keeps
+  its total from anyone. `history` may list one that isn't synced yet and is then lost, but no total
+  or refusal rests on such a release.
 - Each row of the CSV is one record, and it's the rows that are protected, so give a firm one row.
 - `init` needs at least one record, and refuses a folder that exists. It rejects an amount that's
   blank, would need rounding, or is beyond 92 quadrillion. Amounts may be negative.
@@ -36,5 +36,6 @@
   then exits with 2.
 - An open batch stops at its next query if the log or the head has been damaged. If part of the log
   that it has read decays with no change to the file's size or times, only later runs notice.
-- Nothing can tell that a store, or just its `head`, was put back from an older copy. That forgets
-  the later releases, so never do it.
+- An older `head` is brought up to date from the log. But the program can't tell that a whole store,
+  or its `log` and `head` together, was put back from an older copy. That forgets the later
+  releases, so never do it.

@@ -47,7 +47,7 @@ amount that no sum would notice. The gate checks that evidence (src/evidence.ste
 |-|-|
 | `returns` | The records, which never change |
 | `log` | Each release's query and records, with a running checksum |
-| `head` | Where the log ends, so that a lost release can't pass for one that a crash cut short |
+| `head` | How far the log was synced, so that a lost release can't pass for one that a crash cut short |
 | `checkpoint` | The elimination so far. It only saves time, and is safe to delete |
 
 Times on one core:
@@ -90,7 +90,7 @@ Each proof is about one run, and trusts that locks, syncs and renames do what th
 
 **Only tested.**
 - That no release is lost from one run to the next. The tests put `sum` and `batch` through kills,
-  power cuts, failing disks and races.
+  power cuts, failing disks and races, and give stores an older copy of each file.
 - That the checksums notice damage, and that a sound log passes them.
 - That messages, exit codes and the history say nothing about the amounts. The tests compare stores
   that differ only in those. Nothing checks whether the time that an answer takes depends on them.

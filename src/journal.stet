@@ -1,9 +1,8 @@
-// A crash-safe log, in two files. `log` has the entries, and `head` says where they end.
+// A crash-safe log, in two files. `log` has the entries, and `head` says how far it was synced.
 //
-// An entry counts once the head has moved past it, which only happens after the entry is synced.
-// So whatever lies beyond the head was left by a crash and can be cut off, and anything wrong
-// before it is damage. A log alone couldn't tell a torn last entry from a lost one, and to forget
-// a release is to risk a disclosure.
+// Anything wrong before the head is damage, while a torn entry beyond it was left by a crash and
+// can be cut off. A log alone couldn't tell those apart, and to forget a release is to risk a
+// disclosure. A whole entry always counts, even beyond the head, which may itself be out of date.
 import bytes { Bytes }
 import crc
 import io
@@ -92,7 +91,7 @@ pub fn Journal.read_on<E>(edit self, visit: fn([u8], Mark) fails E) {
 
   claim never uses files except [files.read]
 
-  head = sealed.decode<Mark>(io.read(head_path(@folder))) else fail Damaged { file: "head" }
+  head = read_head(@folder)
   file = io.open(log_path(@folder))
   if file.size() < head.offset { fail Damaged { file: "log" } }
 
@@ -109,6 +108,29 @@ pub fn Journal.read_on<E>(edit self, visit: fn([u8], Mark) fails E) {
   }
 
   if @end != head { fail Damaged { file: "log" } }
+}
+
+// Visits every entry that this run hasn't seen, even beyond the head, and changes no file. Another
+// run may still be syncing the last one, so this is only good for a listing.
+pub fn Journal.list_rest<E>(take self, visit: fn([u8]) fails E) {
+  @read_on((entry, _) => visit(entry))
+  _ = read_whole_entries(io.open(log_path(@folder)), @end, visit)
+}
+
+fn read_head(folder: Path) -> Mark {
+  sealed.decode<Mark>(io.read(head_path(folder))) else fail Damaged { file: "head" }
+}
+
+// Visits the entries from `start` until one is torn or the file ends, and returns where they end.
+fn read_whole_entries<E>(file: io.File, start: Mark, visit: fn([u8]) fails E) -> Mark {
+  size = file.size()
+  var end = start
+  while read_entry(file, end, size) is some((entry, next)) {
+    visit(entry)
+    end = next
+  }
+
+  end
 }
 
 // Returns the entry at `start` and the mark after it, or none unless it's sound and ends by
@@ -140,12 +162,54 @@ pub fn Journal.take_turn<E>(edit self, visit: fn([u8], Mark) fails E) -> Turn {
   claim before io.read(_, _) { io.open_appender returned _ }
   claim if succeeds { has_read_head(@folder, @end) }
   claim if succeeds { result.log.file.name == log_path(@folder).display() }
-  claim never uses files except [files.read, io.open_appender]
+  claim never uses files except [files.read, io.open_appender, Journal.advance_head]
 
-  turn = Turn { log: io.open_appender(log_path(@folder), @bookmark.take()) }
+  turn = @wait_for_turn(@bookmark.take())
   if turn.log.change is :other { @check_from_start() }
   @read_on(visit)
   turn
+}
+
+// Returns a turn in which no whole entry lies beyond the head.
+fn Journal.wait_for_turn(self, take bookmark: io.Bookmark?) -> Turn {
+  loop {
+    turn = Turn { log: io.open_appender(log_path(@folder), bookmark.take()) }
+    head = read_head(@folder)
+    end = read_whole_entries(turn.log.file, head, _ => {})
+    if end == head { return turn }
+    @advance_head(turn, head, end)
+  }
+}
+
+// Moves the head over the entries that follow it. They're first written again, in place, since
+// bytes whose sync once failed still read back, and no later sync saves them. That uses up the
+// turn, because an Appender won't add to a file that was written behind its back.
+fn Journal.advance_head(self, take turn: Turn, head: Mark, end: Mark) {
+  // It only writes bytes back where it found them.
+  claim before io.File.write_at(_, at, written) {
+    last io.File.read_exact(_, at, _) returned some(found) and written == found
+  }
+
+  // The head only moves once they're synced.
+  claim before io.File.sync(_) { io.File.write_at returned _ }
+  claim before io.save(path, contents, durable) {
+    io.File.sync returned _ and is_head(@folder, end, path, contents, durable)
+  }
+
+  claim never uses files except [
+    files.read,
+    io.open_to_write,
+    io.File.write_at,
+    io.File.sync,
+    io.save,
+  ]
+
+  entries = turn.log.file.read_exact(head.offset, end.offset - head.offset)
+    else fail Damaged { file: "log" }
+  file = io.open_to_write(log_path(@folder), create: false)
+  file.write_at(head.offset, entries)
+  file.sync()
+  @save_head(turn, end)
 }
 
 // Fails if any entry is damaged, even one that was sound when this run read it.
@@ -221,19 +285,22 @@ pub fn Journal.append(edit self, edit turn: Turn, entry: [u8]) {
   turn.log.cut_to(@end.offset)
   turn.log.add(concat([u64(entry.size).le_bytes(), entry, end.checksum.le_bytes()]))
   turn.log.sync()
-  @save_head(end)
+  @save_head(turn, end)
   @end = end
   @entries = proof_only(@entries + [entry])
 }
 
 // Makes sure that the entries which this run has read will survive a power cut. Their writer may
 // have been killed after it replaced the head, and before that was durable.
-pub fn Journal.confirm(self, _turn: Turn) {
+pub fn Journal.confirm(self, turn: Turn) {
   claim before io.save(path, contents, durable) { is_head(@folder, @end, path, contents, durable) }
   claim if succeeds { has_saved_head(@folder, @end) }
   claim never uses files except [io.save]
 
-  @save_head(@end)
+  @save_head(turn, @end)
 }
 
-fn Journal.save_head(self, end: Mark) { io.save(head_path(@folder), sealed.encode(end)) }
+// It asks for the turn so that no caller can have let go of it.
+fn Journal.save_head(self, _turn: Turn, end: Mark) {
+  io.save(head_path(@folder), sealed.encode(end))
+}

@@ -226,6 +226,20 @@ test "whatever fails, a total that was shown is never forgotten" with scenarios 
   })
 }
 
+test "whatever fails while an older head is brought up to date, no release is lost" with scenarios {
+  with_store(() => {
+    head = read_file_bytes("s/head") else panic("init made it")
+    expect ask("region = south") == answer("3.50")
+    expect ask("all") == answer("3123.75")
+    write_file("s/head", head)
+    _ = simulate(() => ask("sector = mining"))
+    power_loss()
+
+    expect ask("sector = mining") == answer("2999.50")
+    expect recorded_queries() == ["region = south", "all", "sector = mining"]
+  })
+}
+
 // A batch takes a turn for each query, so only one with a single query is a single step.
 table Concurrent       | arguments: Str    | input: Str {
   everyone             | "sum s all"       | ""
@@ -311,16 +325,14 @@ test "whatever fails, an open batch agrees with the history that another run lea
   with_store(() => {
     session = start_command("batch s")
     expect ask_in(session, "region = south") == "3.50"
-    head = read_file_bytes("s/head")
-    (other, was_recorded, reply) =
-      simulate(() => (ask("all"), read_file_bytes("s/head") != head, ask_in(session, query)))
+    (other, reply) = simulate(() => (ask("all"), ask_in(session, query)))
     power_loss()
 
+    recorded = recorded_queries()
     if reply is some(line) {
-      expect line == if was_recorded and query != "all" { "refused" } else { total }
+      expect line == if recorded.has("all") and query != "all" { "refused" } else { total }
     }
 
-    recorded = recorded_queries()
     expect recorded is ["region = south"] | ["region = south", _]
     if other.stdout != "" { expect recorded.has("all") }
     if reply == total { expect recorded.has(query) }

@@ -70,8 +70,8 @@ fn open_files(folder: Path) -> (Returns, Journal) {
 
 // Visits each release, oldest first.
 pub fn each_release<E>(folder: Path, visit: fn(Release) fails E) {
-  var log = open_files(folder).1
-  log.read_on((entry, _) => visit(decode_release(entry)))
+  (_, log) = open_files(folder)
+  log.list_rest(entry => visit(decode_release(entry)))
 }
 
 pub fn Store.open(folder: Path) -> Store {
@@ -191,7 +191,7 @@ pub fn Store.ask(edit self, text: Str) -> Answer {
   claim if succeeds and Journal.append called { not reveals_a_record(@gate.groups) }
 
   // A query is refused only if its sum would reveal a record along with that history, and then
-  // nothing is written.
+  // nothing is added to the log.
   claim if succeeds and result is :refused {
     selected = query.select(text, @returns.attributes)
     Journal.append never called and any groups: Groups {
