@@ -54,6 +54,12 @@ test "no query can select by amount" {
     == "there's no public column called sales"
 }
 
+test "a name that two columns share selects by neither" {
+  attributes = Returns.from_csv("firm,,,sales\nAsh,x,y,1\nBirch,y,x,2\n", "sales").attributes
+  expect select("firm = Ash", attributes).records == [0]
+  expect select(`"" = x`, attributes) fails InvalidQuery { .. }
+}
+
 test "a mistake is explained" {
   expect problem("region > 3") == `"region" isn't a column of whole numbers`
   expect problem("").contains("expected a column's name")

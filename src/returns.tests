@@ -32,3 +32,7 @@ test "a second column with the amounts' name doesn't become public" {
     ..,
   }
 }
+
+test "a second column with no name doesn't become public, if the amounts' has none" {
+  expect Returns.from_csv("firm,,\na,1,1\n", "") fails InvalidReturns(_)
+}
