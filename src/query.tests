@@ -60,6 +60,28 @@ test "a name that two columns share selects by neither" {
   expect select(`"" = x`, attributes) fails InvalidQuery { .. }
 }
 
+fn has_one(names: [Str], name: Str) -> Bool { names.count(each => each == name) == 1 }
+
+// Row i has a 1 in column i, so a selection shows which column was used.
+test "a name is accepted only if exactly one column has it, and then means that one" {
+  names = List.filled_by(3, _ => each("", "a", "b"))
+  (amount, asked) = (each("", "a"), each("", "a", "b"))
+  is_sound = has_one(names, amount) and names.all(name => name == "" or has_one(names, name))
+
+  returns = Returns.from_csv("{names.join(",")}\n1,0,0\n0,1,0\n0,0,1\n", amount) catch _ {
+    expect not is_sound
+    return
+  }
+
+  expect is_sound
+  query = "\"{asked}\" = 1"
+  if asked != amount and has_one(names, asked) {
+    expect select(query, returns.attributes).records.map(record => names[record]) == [asked]
+  } else {
+    expect select(query, returns.attributes) fails InvalidQuery { .. }
+  }
+}
+
 test "a mistake is explained" {
   expect problem("region > 3") == `"region" isn't a column of whole numbers`
   expect problem("").contains("expected a column's name")

@@ -26,6 +26,11 @@ pub InvalidReturns is Shown {
 
 // Reads CSV with a header row. Every column but `amount_column` is public.
 pub fn Returns.from_csv(text: Str, amount_column: Str) -> Returns {
+  // No query can name the confidential column.
+  claim if succeeds {
+    every column in result.attributes.columns { column.name != amount_column }
+  }
+
   var input = csv.named_reader(text, ',')
   amount_at = input.names.find(amount_column) else fail InvalidReturns.no_such_column(amount_column)
 
