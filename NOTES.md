@@ -28,6 +28,8 @@
 - Each row of the CSV is one record, and it's the rows that are protected, so give a firm one row.
 - `init` needs at least one record, and refuses a folder that exists. It rejects an amount that's
   blank, would need rounding, or is beyond 92 quadrillion. Amounts may be negative.
+- Only a blank name may be shared by several columns, and then neither `--amount` nor a query can
+  use it.
 - `<`, `<=`, `>` and `>=` never select a blank cell, and are a mistake on a column that holds
   anything but whole numbers and blanks.
 - In a query, `""` inside quotes is one quote, and a column called `all` or `not` needs quotes.

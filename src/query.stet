@@ -153,6 +153,10 @@ fn Query.matches(self, attributes: Attributes) -> List<Bool> {
     :condition(name, test) => {
       column = attributes.columns.first_where(column => column.name == name)
         else fail InvalidQuery { message: "there's no public column called {name}" }
+      if attributes.columns.count(other => other.name == name) > 1 {
+        fail InvalidQuery { message: "more than one column is called {name}" }
+      }
+
       passes = test.passes(column)
       column.codes.map(code => passes[code])
     }

@@ -12,12 +12,17 @@ pub data Attributes { record_count: Size, columns: List<Column> } where record_c
 pub data Column { name: Text, values: List<Text>, codes: List<u32> }
 
 // Its message never quotes a cell, which may be an amount.
-pub type InvalidReturns = no_such_column(name: Text) | bad_amount(line: Size) | no_records
+pub type InvalidReturns =
+  | no_such_column(name: Text)
+  | shared_name(name: Text)
+  | bad_amount(line: Size)
+  | no_records
 
 pub InvalidReturns is Shown {
   fn text(self) -> LogLine {
     match self {
       :no_such_column(name) => "there's no column called {name}"
+      :shared_name(name) => "more than one column is called {name}"
       :bad_amount(line) => "line {line}: expected an amount such as -1234.50, of at most two decimal places and within 92 quadrillion"
       :no_records => "there are no records"
     }
@@ -33,6 +38,11 @@ pub fn Returns.from_csv(text: Str, amount_column: Str) -> Returns {
 
   var input = csv.named_reader(text, ',')
   amount_at = input.names.find(amount_column) else fail InvalidReturns.no_such_column(amount_column)
+
+  // The reader rejects a repeated name only if it isn't blank.
+  if input.names[amount_at + 1..].has(amount_column) {
+    fail InvalidReturns.shared_name(amount_column)
+  }
 
   var amounts = List<Amount>()
   var builders = input.names.map(name => ColumnBuilder { name })
