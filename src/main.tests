@@ -130,6 +130,17 @@ test "a damaged or missing checkpoint is made again" with scenarios {
   })
 }
 
+test "a checkpoint that can't be read or replaced only brings a warning" with scenarios {
+  with_store(() => {
+    write_file("s/checkpoint/file", "The checkpoint is now a folder.")
+
+    reply = ask("all")
+    expect reply.exit_code == 0 and reply.stdout == "3123.75\n"
+    expect reply.stderr.starts_with("totals: warning: no checkpoint was saved: ")
+    expect ask("firm != Elm").exit_code == 1
+  })
+}
+
 test "an old checkpoint, or another store's, changes no answer" with scenarios {
   other_query = each("all", "sector = retail")
   with_store(() => {
