@@ -38,6 +38,7 @@
   then exits with 2.
 - An open batch stops at its next query if the log or the head has been damaged. If part of the log
   that it has read decays with no change to the file's size or times, only later runs notice.
+- A checkpoint that can't be read is made again. If it can't be saved, that's only a warning.
 - An older `head` is brought up to date from the log. But the program can't tell that a whole store,
   or its `log` and `head` together, was put back from an older copy. That forgets the later
   releases, so never do it.

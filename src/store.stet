@@ -93,15 +93,12 @@ pub fn Store.open(folder: Path) -> Store {
 
 fn checkpoint_path(folder: Path) -> Path { "{folder}/checkpoint" }
 
-// Returns none if it's missing or damaged, as it may be after a power cut.
+// Returns none if it's missing or unreadable, or damaged as it may be after a power cut.
 fn read_checkpoint(folder: Path) -> Checkpoint? {
   // Nothing that's wrong with a cache keeps the store from opening.
   claim succeeds
 
-  contents = io.read(checkpoint_path(folder)) catch io.Error { reason: :missing, .. } {
-    return none
-  }
-
+  contents = io.read(checkpoint_path(folder)) catch io.Error(_) { return none }
   sealed.decode<Checkpoint>(contents)
 }
 
