@@ -28,3 +28,11 @@ test "a selection that was released is found again" (rows: List<[Bool; 3]>, aske
 
   expect groups.find_release(Selection.of(asked)) == rows.find(asked)
 }
+
+// This takes a moment if the search is linear, and many minutes if it's quadratic.
+test "a very long history is searched in time" {
+  var groups = Groups.new(3)
+  for _ in 0..2_000_000 { groups.add(Selection.of([true, true, false])) }
+
+  expect groups.find_release(Selection.of([true, true, true])) is none
+}
