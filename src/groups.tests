@@ -31,8 +31,15 @@ test "a selection that was released is found again" (rows: List<[Bool; 3]>, aske
 
 // This takes a moment if the search is linear, and many minutes if it's quadratic.
 test "a very long history is searched in time" {
-  var groups = Groups.new(3)
-  for _ in 0..2_000_000 { groups.add(Selection.of([true, true, false])) }
+  choices = List.filled_by(16, bits => List.filled_by(4, record => (bits >> record) & 1 == 1))
+  var rows = List<List<Bool>>(), groups = Groups.new(4)
+  for bits in each([0b0011, 0b1111], [0b1111, 0b0011], [0b0011, 0b0110]) {
+    rows.grow_by(500_000, choices[bits])
+  }
 
-  expect groups.find_release(Selection.of([true, true, true])) is none
+  for row in rows { groups.add(Selection.of(row)) }
+
+  for asked in choices {
+    expect groups.find_release(Selection.of(asked)) == rows.find(asked)
+  }
 }
