@@ -96,24 +96,52 @@ pub fn Groups.find_release(self, selection: Selection) -> Size? {
     sum_splits_no_group(self, release, selection, at)
   }
 
-  for release in 0..@release_count {
-    // One selected record rules out most releases, without a look at the other groups.
-    first = selection.records.first().map(record => @group_of[record])
-    if first is some(at) and not @all[at].matches(release, counts[at]) { continue }
-    if every at, group in @all { group.matches(release, counts[at]) } { return release }
+  // A release is still a candidate while its tally is the number of selected groups so far.
+  var tallies = List<Int>.filled(@release_count, 0), selected_groups = 0
+  for at, group in @all {
+    invariant tallies.size == @release_count and 0 <= selected_groups <= at
+    invariant every release, tally in tallies {
+      tally <= selected_groups
+        and (tally == selected_groups)
+          == (every earlier in 0..at { @all[earlier].matches(release, counts[earlier]) })
+    }
+
+    if counts[at] == 0 {
+      rule_out(edit tallies, group.releases)
+    } else if counts[at] == group.size {
+      advance(edit tallies, group.releases, selected_groups)
+      selected_groups += 1
+    } else {
+      return none
+    }
   }
 
-  none
+  tallies.find(selected_groups)
 }
 
-// Whether a release treated this group as a selection of `count` of its records does.
-fn Group.matches(self, release: Size, count: Size) -> Bool {
-  claim result
-    == ((count == 0 and @releases.count_of(release) == 0)
-      or (count == @size and @releases.count_of(release) == 1))
+const ruled_out = -1
 
-  times = @releases.count(each => each == release)
-  (count == 0 and times == 0) or (count == @size and times == 1)
+fn rule_out(edit tallies: [Int], releases: [Int]) {
+  claim every release, tally in tallies {
+    tally == if releases.count_of(release) == 0 { (old tallies)[release] } else { ruled_out }
+  }
+
+  for release in releases { tallies[release] = ruled_out }
+}
+
+// Adds 1 to each of these releases' tallies if it's `expected`, and otherwise rules it out.
+fn advance(edit tallies: [Int], releases: [Int], expected: Size) {
+  claim every release, tally in tallies {
+    tally == advanced((old tallies)[release], releases.count_of(release), expected)
+  }
+
+  for at, release in releases {
+    invariant every each, tally in tallies {
+      tally == advanced((old tallies)[each], releases[..at].count_of(each), expected)
+    }
+
+    tallies[release] = if tallies[release] == expected { expected + 1 } else { ruled_out }
+  }
 }
 
 // Returns how many of each group's records are selected.

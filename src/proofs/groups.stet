@@ -24,6 +24,18 @@ proof fn members_fit(group_of: [Size], records: [Size], group: Size, end: Int, o
   }
 }
 
+// Whether a release treated this group as a selection of `count` of its records does.
+spec fn Group.matches(self, release: Int, count: Size) -> Bool {
+  times = @releases.count_of(release)
+  (count == 0 and times == 0) or (count == @size and times == 1)
+}
+
+// A release's tally, after `advance` has met it this many times.
+spec fn advanced(tally: Int, times: Int, expected: Size) -> Int {
+  if times == 0 { return tally }
+  if times == 1 and tally == expected { expected + 1 } else { ruled_out }
+}
+
 // The records of a release are whole groups.
 proof fn sum_splits_no_group(groups: Groups, release: Size, selection: Selection, at: Size) {
   require at < groups.all.size, selection.record_count == groups.group_of.size
