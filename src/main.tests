@@ -80,6 +80,14 @@ test "bad returns make no store" with scenarios {
   })
 }
 
+test "a column's name can't send commands to the terminal, or add a line" with scenarios {
+  with_tool(() => {
+    write_file("odd.csv", "\"firm\u{1b}[8m\n\",profit,sales\nAsh,1,2\n")
+    expect run_command("init s odd.csv --amount sales").stdout
+      == "stored 1 record\npublic columns: firm\u{fffd}[8m\u{fffd}, profit\n"
+  })
+}
+
 type Damage = removed | emptied | cut_short | changed
 
 fn Damage.apply(self, path: Str) {
