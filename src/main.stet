@@ -63,7 +63,7 @@ fn init(folder: cli.File, file: cli.File, amount_column: Str) -> Outcome {
 
   names = returns.attributes.columns.map(column => column.name).join(", ")
   count = returns.attributes.record_count.with_noun("record", "records")
-  io.write_stdout("stored {count}\npublic columns: {names}\n")
+  io.write_stdout("stored {count}\npublic columns: {printf.replace_control_chars(names)}\n")
   :done
 }
 
