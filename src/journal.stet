@@ -160,6 +160,8 @@ fn Mark.after(self, entry: [u8]) -> Mark {
 pub fn Journal.take_turn<E>(edit self, visit: fn([u8], Mark) fails E) -> Turn {
   // The head is read while no other run can move it, and the turn is at this journal's own log.
   claim before io.read(_, _) { io.open_appender returned _ }
+  claim before io.open_appender(_, _, _, _) { not Journal.read_on called }
+  claim if succeeds { Journal.read_on returned _ }
   claim if succeeds { has_read_head(@folder, @end) }
   claim if succeeds { result.log.file.name == log_path(@folder).display() }
   claim never uses files except [files.read, io.open_appender, Journal.advance_head]

@@ -48,8 +48,12 @@ spec fn are_sums_of(groups: Groups, entries: [List<u8>]) -> Bool {
 
 pub type Answer = total(Total) | refused
 
-// Makes the folder, whole or not at all. It fails if that exists, so a history is never replaced.
+// Makes the folder, whole or not at all.
 pub fn create(folder: Path, returns: Returns) {
+  // It only writes by a call that fails if the folder exists, so a history is never replaced.
+  claim before file_trees.save_tree_with(_, chosen, _) { not chosen.replace_target }
+  claim never uses files except [file_trees.save_tree_with, file_trees.TreeWriter.add_file]
+
   contents = sealed.encode(returns)
   seed = sealed.checksum(contents) else panic("a sealed value ends with its checksum")
   files = journal.first_files(seed) + [("returns", contents)]
