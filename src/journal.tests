@@ -44,6 +44,27 @@ test "what a crash left beyond the head is cut off" {
   expect entries() == ["one", "two"]
 }
 
+test "a whole entry whose sync failed is on the disk before the head passes it" {
+  create(["one"])
+  (log, head) = (io.read("j/log"), io.read("j/head"))
+  entry = "two".repeat(each(1, 5000))
+  add(entry)
+  second = copy io.read("j/log")[log.size..]
+  io.save("j/log", log)
+  io.save("j/head", head)
+
+  // Its writer is killed before it can cut the entry off again.
+  file = io.open_to_write("j/log")
+  file.add(second)
+  Fs.failing_changes = [0]
+  expect file.sync() fails io.Error { .. }
+
+  var journal = Journal.new("j", seed)
+  _ = journal.take_turn((_, _) => {})
+  Disk.restart(each(0..10))
+  expect entries() == ["one", entry]
+}
+
 test "a power cut loses no entry that was acknowledged" {
   create(["one"])
   Disk.power_loss_after = each(0..12)
