@@ -26,8 +26,9 @@ pub type Journal {
 }
   claim @end.offset == size_in_log(@entries)
 
-// The right to write. Other runs wait for theirs until it's dropped.
-pub unique type Turn { log: io.Appender }
+// The right to write. Other runs wait for theirs until it's dropped. The lock is the folder's,
+// because the log's own would be lost when the log is replaced.
+pub unique type Turn { log: io.Appender, lock: io.Lock }
 
 // In the file, an entry comes after its size and before its mark's checksum, of 8 bytes each.
 const frame_bytes = 16
@@ -71,6 +72,7 @@ pub fn first_files(seed: u64) -> List<(Text, List<u8>)> {
 
 fn head_path(folder: Path) -> Path { "{folder}/head" }
 fn log_path(folder: Path) -> Path { "{folder}/log" }
+fn lock_path(folder: Path) -> Path { "{folder}/" }
 
 pub fn Journal.new(take folder: Path, seed: u64) -> Journal {
   Journal { folder, seed, end: Mark { offset: 0, checksum: seed } }
@@ -159,59 +161,40 @@ fn Mark.after(self, entry: [u8]) -> Mark {
 // Waits until no other run is writing, and then reads on to the last entry.
 pub fn Journal.take_turn<E>(edit self, visit: fn([u8], Mark) fails E) -> Turn {
   // The head is read while no other run can move it, and the turn is at this journal's own log.
-  claim before io.read(_, _) { io.open_appender returned _ }
-  claim before io.open_appender(_, _, _, _) { not Journal.read_on called }
-  claim if succeeds { Journal.read_on returned _ }
-  claim if succeeds { has_read_head(@folder, @end) }
+  claim before io.read(_, _) { io.lock returned _ }
+  claim before io.lock(path, _, is_shared) { path == lock_path(old @folder) and not is_shared }
+  claim io.lock.calls.size <= 1
+  claim if succeeds { Journal.read_on returned _ and has_read_head(@folder, @end) }
   claim if succeeds { result.log.file.name == log_path(@folder).display() }
-  claim never uses files except [files.read, io.open_appender, Journal.advance_head]
+  claim never uses files except [files.read, io.lock, io.open_appender, Journal.advance_head]
 
-  turn = @wait_for_turn(@bookmark.take())
+  // An older head is brought up to date before the entries are read.
+  claim before Journal.read_on(_, _) { Journal.advance_head returned _ }
+
+  lock = io.lock(lock_path(@folder))
+  @advance_head(lock)
+  turn = Turn { log: io.open_appender(log_path(@folder), @bookmark.take()), lock }
   if turn.log.change is :other { @check_from_start() }
   @read_on(visit)
   turn
 }
 
-// Returns a turn in which no whole entry lies beyond the head.
-fn Journal.wait_for_turn(self, take bookmark: io.Bookmark?) -> Turn {
-  loop {
-    turn = Turn { log: io.open_appender(log_path(@folder), bookmark.take()) }
-    head = read_head(@folder)
-    end = read_whole_entries(turn.log.file, head, _ => {})
-    if end == head { return turn }
-    @advance_head(turn, head, end)
-  }
-}
-
-// Moves the head over the entries that follow it. They're first written again, in place, since
-// bytes whose sync once failed still read back, and no later sync saves them. That uses up the
-// turn, because an Appender won't add to a file that was written behind its back.
-fn Journal.advance_head(self, take turn: Turn, head: Mark, end: Mark) {
-  // It only writes bytes back where it found them.
-  claim before io.File.write_at(_, at, written) {
-    last io.File.read_exact(_, at, _) returned some(found) and written == found
+// Moves the head over any whole entries that follow it. The log is first replaced by a copy, since
+// bytes whose sync once failed still read back, and no later sync or write in place saves them.
+fn Journal.advance_head(self, lock: io.Lock) {
+  claim before io.copy_file(from, to, durable) {
+    from == log_path(@folder) and to == from and durable
   }
 
-  // The head only moves once they're synced.
-  claim before io.File.sync(_) { io.File.write_at returned _ }
-  claim before io.save(path, contents, durable) {
-    io.File.sync returned _ and is_head(@folder, end, path, contents, durable)
-  }
+  claim before io.save(_, _, _) { io.copy_file returned _ }
+  claim never uses files except [files.read, io.copy_file, io.save]
 
-  claim never uses files except [
-    files.read,
-    io.open_to_write,
-    io.File.write_at,
-    io.File.sync,
-    io.save,
-  ]
+  head = read_head(@folder)
+  end = read_whole_entries(io.open(log_path(@folder)), head, _ => {})
+  if end == head { return }
 
-  entries = turn.log.file.read_exact(head.offset, end.offset - head.offset)
-    else fail Damaged { file: "log" }
-  file = io.open_to_write(log_path(@folder), create: false)
-  file.write_at(head.offset, entries)
-  file.sync()
-  @save_head(turn, end)
+  io.copy_file(log_path(@folder), log_path(@folder))
+  @save_head(lock, end)
 }
 
 // Fails if any entry is damaged, even one that was sound when this run read it.
@@ -287,7 +270,7 @@ pub fn Journal.append(edit self, edit turn: Turn, entry: [u8]) {
   turn.log.cut_to(@end.offset)
   turn.log.add(concat([u64(entry.size).le_bytes(), entry, end.checksum.le_bytes()]))
   turn.log.sync()
-  @save_head(turn, end)
+  @save_head(turn.lock, end)
   @end = end
   @entries = proof_only(@entries + [entry])
 }
@@ -299,10 +282,10 @@ pub fn Journal.confirm(self, turn: Turn) {
   claim if succeeds { has_saved_head(@folder, @end) }
   claim never uses files except [io.save]
 
-  @save_head(turn, @end)
+  @save_head(turn.lock, @end)
 }
 
-// It asks for the turn so that no caller can have let go of it.
-fn Journal.save_head(self, _turn: Turn, end: Mark) {
+// It asks for the lock so that no caller can have let go of it.
+fn Journal.save_head(self, _lock: io.Lock, end: Mark) {
   io.save(head_path(@folder), sealed.encode(end))
 }
