@@ -7,9 +7,14 @@
   second would make a refusal depend on the amounts.
 - **May returns be added or corrected later?** SPEC.md doesn't say, so a store's returns are fixed
   when it's made. A second store of the same returns knows nothing of the first one's releases.
+- **Can one firm have several rows?** SPEC.md protects records, so it's each row that's protected.
+  If Ash has two rows, `firm = Ash` is released and gives that firm's total. The alternative is for
+  `init` to be told which column names the firm.
+- **Will stores be restored from backups?** A restored store forgets its later releases, and can then
+  be made to reveal a record. Preventing that takes a copy of the log that's kept somewhere else.
 
 ## Rules that must always hold
-1. Nobody can work out one firm's amount by adding, subtracting and scaling the released totals.
+1. Nobody can work out one record's amount by adding, subtracting and scaling the released totals.
 2. A total is refused only if releasing it would break rule 1.
 3. A refusal says nothing about the amounts. It depends only on which records were selected.
 4. A total is shown only after its release is safely on disk.
@@ -25,9 +30,9 @@
 - A release counts once it's whole in the log, even if a crash, a failing disk or a closed pipe keeps
   its total from anyone. `history` may list one that isn't synced yet and is then lost, but no total
   or refusal rests on such a release.
-- Each row of the CSV is one record, and it's the rows that are protected, so give a firm one row.
 - `init` needs at least one record, and refuses a folder that exists. It rejects an amount that's
-  blank, would need rounding, or is beyond 92 quadrillion. Amounts may be negative.
+  blank, would need rounding, or is beyond 92 quadrillion. Amounts may be negative, or have an
+  exponent, as in `1.2E+6`.
 - Only a blank name may be shared by several columns, and then neither `--amount` nor a query can
   use it.
 - `<`, `<=`, `>` and `>=` never select a blank cell, and are a mistake on a column that holds
@@ -39,6 +44,7 @@
 - An open batch stops at its next query if the log or the head has been damaged. If part of the log
   that it has read decays with no change to the file's size or times, only later runs notice.
 - A checkpoint that can't be read is made again. If it can't be saved, that's only a warning.
-- An older `head` is brought up to date from the log. But the program can't tell that a whole store,
-  or its `log` and `head` together, was put back from an older copy. That forgets the later
-  releases, so never do it.
+- If the `head` is behind the log, as after a crash, the next query brings it up to date. That needs
+  room on the disk for a copy of the log.
+- The program can't tell that a whole store, or its `log` and `head` together, was put back from an
+  older copy. That forgets the later releases, so never do it.

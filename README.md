@@ -26,7 +26,8 @@ the earlier ones to work out a single firm's amount.
 The south's two mines are refused because subtracting them would leave the one in the north.
 
 - `init` reads CSV with a header row. The `--amount` column is confidential, and has at most two
-  decimal places. **Every other column is public,** so leave out any that isn't.
+  decimal places. **Every other column is public,** so leave out any that isn't. It's each row
+  that's protected, so give a firm one row.
 - A query is `all`, or conditions joined by `not`, `and`, `or` and parentheses. `=`, `!=` and
   `in (a, b)` compare text exactly, and `<`, `<=`, `>` and `>=` compare whole numbers. Put double
   quotes around a name or a value that has spaces or symbols, as in `firm != "Ivy Salt"`.
@@ -58,8 +59,9 @@ Times on one core:
 | 100,000 | 500 broad, overlapping selections | 23 ms | 0.3 s, 120 MB |
 | 400 | 410 random halves | 70 ms | 0.5 s, 80 MB |
 
-The last kind is the worst. Its numbers grow long, so a query's time and the checkpoint's size grow
-at least with the cube of the number of releases.
+Each query goes through every group's releases, so it slows as the history grows. The last kind is
+the worst. Its numbers grow long, so a query's time and the checkpoint's size grow at least with the
+cube of the number of releases.
 
 ## What's proved, and what's tested
 **Checked on every query, by checks that are proved right.** The elimination itself is only tested.
@@ -72,8 +74,8 @@ If its evidence failed a check, the program would stop with no answer.
 - The gate has one equation for each release that its run has read or written, from one query to the
   next, and even after a failure. Grouping records changes no equation.
 - A release's entry in the log gives back exactly the records that were summed.
-- Adding an entry keeps the earlier ones. The head moves only once the log is synced, to just after
-  that entry, by a durable save. For a repeat, the same head is saved again.
+- Adding an entry keeps the earlier ones. It moves the head only once the log is synced, to just
+  after that entry, by a durable save. For a repeat, the same head is saved again.
 - Before each decision, a run takes its turn and reads up to the head. Unless that fails, it then has
   exactly the entries that the log does, provided that nothing else has changed them.
 - A query counts as a repeat if and only if exactly its records have been summed before.
@@ -84,16 +86,19 @@ If its evidence failed a check, the program would stop with no answer.
   release has been saved. The sum is exact, and can't overflow.
 - `sum` prints no total but the store's answer to its query, and a batch's reply to a valid line is
   the store's answer to that line.
+- No public column has the confidential one's name.
 - No command writes a file except to make a store, through the journal, or to save the checkpoint.
+  A store is made only by a call that won't replace a folder.
 
 Each proof is about one run, and trusts that locks, syncs and renames do what they promise.
 
 **Only tested.**
 - That no release is lost from one run to the next. The tests put `sum` and `batch` through kills,
   power cuts, failing disks and races, and give stores an older copy of each file.
-- That the checksums notice damage, and that a sound log passes them.
+- That the checksums notice damage, that a sound log passes them, and that an older head is moved
+  past every whole entry.
 - That messages, exit codes and the history say nothing about the amounts. The tests compare stores
   that differ only in those. Nothing checks whether the time that an answer takes depends on them.
-- Reading CSV, finding the records that a query selects, writing a total in digits, and printing a
-  batch's replies in order.
+- Reading CSV and keeping its amounts out of the public columns, finding the records that a query
+  selects, writing a total in digits, and printing a batch's replies in order.
 - The whole program, against two plain models, and on a million records.
