@@ -99,7 +99,6 @@ pub fn Groups.find_release(self, selection: Selection) -> Size? {
   // A release is still a candidate while its tally is the number of selected groups so far.
   var tallies = List<Int>.filled(@release_count, 0), selected_groups = 0
   for at, group in @all {
-    invariant tallies.size == @release_count and 0 <= selected_groups <= at
     invariant every release, tally in tallies {
       tally <= selected_groups
         and (tally == selected_groups)

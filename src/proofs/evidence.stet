@@ -76,10 +76,7 @@ proof fn isolated_record_is_alone(groups: Groups, weights: [Int], record: Int) {
   }
 
   // No group is empty, so each has a record that gives away its share.
-  prove every at in 0..groups.all.size { groups.group_of.has(at) } by {
-    prove groups.all[at].size > 0
-    count_of_positive(groups.group_of, at)
-  }
+  prove every at in 0..groups.all.size { groups.group_of.has(at) }
 
   prove every other, at in groups.group_of {
     share(groups, weights, other) == weighted_by_release(groups.all[at].releases, weights)
