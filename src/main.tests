@@ -358,6 +358,23 @@ test "whatever fails, an open batch agrees with the history that another run lea
   })
 }
 
+test "an entry whose sync failed may vanish just after another run has seen it" with scenarios {
+  faults = [
+    "error(Disk.sync_yielding, 1, failed(other))",
+    "error(Disk.truncate_and_reopen, 1, failed(other))",
+    "cache_dropped(lost_bytes, 3)",
+  ]
+  with_store(() => {
+    session = start_command("batch s")
+    expect ask_in(session, "region = south") == "3.50"
+    (other, reply) = simulate(replay: faults.join(", "), () => (ask("all"), ask_in(session, "all")))
+    power_loss()
+
+    expect other.exit_code == 3 and reply == "3123.75"
+    expect recorded_queries() == ["region = south", "all"]
+  })
+}
+
 // Any two of these are harmless, and all three give away each of the firms.
 table Pair    | query: Str               | total: Str {
   ash_birch   | "firm in (Ash, Birch)"   | "120.25"
