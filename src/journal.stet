@@ -116,7 +116,7 @@ pub fn Journal.read_on<E>(edit self, visit: fn([u8], Mark) fails E) {
 // run may still be syncing the last one, so this is only good for a listing.
 pub fn Journal.list_rest<E>(take self, visit: fn([u8]) fails E) {
   @read_on((entry, _) => visit(entry))
-  _ = read_whole_entries(io.open(log_path(@folder)), @end, visit)
+  _ = read_whole_entries(log_path(@folder), @end, visit)
 }
 
 fn read_head(folder: Path) -> Mark {
@@ -124,7 +124,8 @@ fn read_head(folder: Path) -> Mark {
 }
 
 // Visits the entries from `start` until one is torn or the file ends, and returns where they end.
-fn read_whole_entries<E>(file: io.File, start: Mark, visit: fn([u8]) fails E) -> Mark {
+fn read_whole_entries<E>(path: Path, start: Mark, visit: fn([u8]) fails E) -> Mark {
+  file = io.open(path)
   size = file.size()
   var end = start
   while read_entry(file, end, size) is some((entry, next)) {
@@ -190,11 +191,12 @@ fn Journal.advance_head(self, lock: io.Lock) {
   claim never uses files except [files.read, io.copy_file, io.save]
 
   head = read_head(@folder)
-  end = read_whole_entries(io.open(log_path(@folder)), head, _ => {})
-  if end == head { return }
+  path = log_path(@folder)
+  if read_whole_entries(path, head, _ => {}) == head { return }
 
-  io.copy_file(log_path(@folder), log_path(@folder))
-  @save_head(lock, end)
+  // Such bytes may also vanish at any moment, so only what reached the copy counts.
+  io.copy_file(path, path)
+  @save_head(lock, read_whole_entries(path, head, _ => {}))
 }
 
 // Fails if any entry is damaged, even one that was sound when this run read it.
