@@ -1,28 +1,30 @@
 # Notes
 
 ## Open questions
-- **Is a near miss a disclosure?** SPEC.md only rules out solving for a value linearly. So a total
-  of two firms is released, though either could subtract its own amount, and so is a total of 0,
-  though it gives away every amount in it to someone who knows that none is negative. Refusing the
-  second would make a refusal depend on the amounts.
-- **May returns be added or corrected later?** SPEC.md doesn't say, so a store's returns are fixed
-  when it's made. A second store of the same returns knows nothing of the first one's releases.
-- **Can one firm have several rows?** SPEC.md protects records, so it's each row that's protected.
-  If Ash has two rows, `firm = Ash` is released and gives that firm's total. The alternative is for
-  `init` to be told which column names the firm.
-- **Will stores be restored from backups?** A restored store forgets its later releases, and can then
-  be made to reveal a record. Preventing that takes a copy of the log that's kept somewhere else.
+None.
 
 ## Rules that must always hold
 1. Nobody can work out one record's amount by adding, subtracting and scaling the released totals.
-2. A total is refused only if releasing it would break rule 1.
-3. A refusal says nothing about the amounts. It depends only on which records were selected.
-4. A total is shown only after its release is safely on disk.
+2. A total is refused only if releasing it would break rule 1. A table's line is withheld only for
+   that reason, or because it's small, or because releasing it would break rule 7.
+3. A refusal or a withheld line says nothing about the amounts. It depends only on which records
+   were selected, and on a table's `--least`.
+4. A total is shown only after its release is safely on disk, and a table only after all of its are.
 5. No release is forgotten, whatever crashes and whoever asks at the same time. A store whose
    history is damaged answers nothing.
 6. A released total is the exact sum of the records that the query selects.
+7. A table never shows the total of one of its small lines, or makes it possible to work one out.
+8. A preview releases nothing, shows no amount, and withholds exactly the lines that the real table
+   would at that moment.
+9. Asking for a table again, after a crash or a success, gives the same table if nothing else was
+   released meanwhile.
 
 ## Other rules
+- A near miss isn't a disclosure. A total of two firms is released, though either could subtract its
+  own amount, and so is a total of 0.
+- Returns are fixed once they're stored. A second store of the same returns knows nothing of the
+  first one's releases.
+- A row is what's protected. If Ash has two rows, `firm = Ash` is released.
 - All researchers share one history, since they may share their answers.
 - A query that selects the same records as an earlier release is answered again, and adds nothing
   to the history. Refusals aren't recorded.
@@ -39,12 +41,18 @@
   anything but whole numbers and blanks.
 - In a query, `""` inside quotes is one quote, and a column called `all` or `not` needs quotes.
   Parentheses and `not` nest about 200 deep.
+- A table's lines are decided in one turn: those with the most `(all)` first, then those with the
+  most records, and then in the printed order. The history lists them in that order.
+- A small line is withheld even if its total was released earlier. One that could be worked out
+  before the table began causes no others to be withheld.
+- A table prints names and values exactly as they're stored, even with control characters. Only CR
+  and LF count as line breaks.
 - A refusal doesn't change a batch's exit code. A batch goes on after an invalid or blank line, and
   then exits with 2.
 - An open batch stops at its next query if the log or the head has been damaged. If part of the log
   that it has read decays with no change to the file's size or times, only later runs notice.
 - A checkpoint that can't be read is made again. If it can't be saved, that's only a warning.
-- If the `head` is behind the log, as after a crash, the next query brings it up to date. That needs
-  room on the disk for a copy of the log.
+- If the `head` is behind the log, as after a crash, the next query, table or preview brings it up
+  to date. That needs room on the disk for a copy of the log.
 - The program can't tell that a whole store, or its `log` and `head` together, was put back from an
-  older copy. That forgets the later releases, so never do it.
+  older copy. That forgets the later releases, so a store must never be restored from a backup.

@@ -38,6 +38,9 @@ The south's two mines are refused because subtracting them would leave the one i
 Several commands may use a store at once. Its files hold the amounts unencrypted, and only their
 owner can read them, so give researchers the answers and not the folder.
 
+**Never restore a store from a backup.** It would forget every release since the backup was made,
+and could then be made to reveal a record. The program can't tell that this has happened.
+
 ## How it works
 Each released sum is an equation. Records that all releases have treated alike share a group
 (src/groups.stet), and elimination in integers of any size (src/elimination.stet) then finds one of
