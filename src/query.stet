@@ -36,6 +36,32 @@ pub fn select(text: Str, attributes: Attributes) -> Selection fails InvalidQuery
   Selection.of(query.matches(attributes))
 }
 
+// Returns the column that a query means by this name.
+pub fn find_column(name: Str, attributes: Attributes) -> read Column fails InvalidQuery {
+  column = attributes.columns.first_where(column => column.name == name)
+    else fail InvalidQuery { message: "there's no public column called {name}" }
+  if attributes.columns.count(other => other.name == name) > 1 {
+    fail InvalidQuery { message: "more than one column is called {name}" }
+  }
+
+  column
+}
+
+// Writes the condition that a column has this value, with quotes only where they're needed.
+pub fn write_condition(column: Str, value: Str) -> Text {
+  name = if column is "all" | "not" { quoted(column) } else { write_text(column) }
+  "{name} = {write_text(value)}"
+}
+
+fn write_text(text: Str) -> Text {
+  var input = scan.new(text)
+  is_word = not text.is_empty() and eat_word(edit input) == text
+  if is_word { text } else { quoted(text) }
+}
+
+// Puts text in double quotes, as both a query and CSV do.
+pub fn quoted(text: Str) -> Text { "\"{text.replace(`"`, `""`)}\"" }
+
 fn parse(text: Str) -> Query {
   var input = scan.new(text)
   query = parse_any_of(edit input)
@@ -151,12 +177,7 @@ fn Query.matches(self, attributes: Attributes) -> List<Bool> {
     }
     :opposite(inner) => inner.matches(attributes).map(is_match => not is_match)
     :condition(name, test) => {
-      column = attributes.columns.first_where(column => column.name == name)
-        else fail InvalidQuery { message: "there's no public column called {name}" }
-      if attributes.columns.count(other => other.name == name) > 1 {
-        fail InvalidQuery { message: "more than one column is called {name}" }
-      }
-
+      column = find_column(name, attributes)
       passes = test.passes(column)
       column.codes.map(code => passes[code])
     }

@@ -104,6 +104,37 @@ test "any text is a mistake, or selects what its opposite doesn't" (picks: List<
   expect (records + selected("not ({text})")).sorted() == [0, 1, 2, 3]
 }
 
+expect write_condition("region", "north") == "region = north"
+expect write_condition("legal form", `a "b"`) == `"legal form" = "a ""b"""`
+expect write_condition("not", "all") == `"not" = all`
+expect write_condition("", "") == `"" = ""`
+
+fn reads_as(text: Str, column: Str, value: Str) -> Bool {
+  query = parse(text) catch _ { return false }
+  query == :condition(column, :one_of(Set.of([value])))
+}
+
+fn expect_written_plainly(text: Str) {
+  name: Text = if reads_as("{text} = x", text, "x") { text } else { quoted(text) }
+  value: Text = if reads_as("x = {text}", "x", text) { text } else { quoted(text) }
+  written = write_condition(text, text)
+  expect written == "{name} = {value}"
+  expect reads_as(written, text, text)
+  expect parse("(all) and {written} and {written}")
+    == :all_of([parse("all"), parse(written), parse(written)])
+}
+
+test "a written condition reads back, and has no quotes that it can do without" (text: Text) {
+  expect_written_plainly(text)
+}
+
+test "keywords, and symbols at either end of a word, are quoted only if they have to be" {
+  for token in tokens { expect_written_plainly(token) }
+  for symbol in List.filled_by(128, code => Char(u8(code))) + ['\u{a0}', '\u{feff}'] {
+    for text in ["{symbol}", "{symbol}a", "a{symbol}"] { expect_written_plainly(text) }
+  }
+}
+
 // A plain model of queries, which looks at one row at a time. With so few values, ties are common.
 type Value = Int where -2 <= it <= 2
 type Field = x | y
