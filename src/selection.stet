@@ -23,6 +23,14 @@ pub fn Selection.of(is_selected: [Bool]) -> Selection {
   Selection { records, record_count: is_selected.size }
 }
 
+// Returns each key that a selected record has, with the selected records that have it.
+pub fn Selection.split(self, keys: [u32]) -> List<(u32, Selection)> {
+  require keys.size == @record_count
+
+  @records.group_by(record => keys[record])
+    .map((key, records) => (key, Selection { records, record_count: @record_count }))
+}
+
 // Whether `gaps` says how many records are skipped before each of these.
 pub spec fn are_gaps_of(gaps: [Size], records: [Size]) -> Bool {
   gaps.size == records.size and every at, record in records {

@@ -1,0 +1,94 @@
+// A table's lines: which records each one covers, and how it's printed. It's never given an amount.
+import ./query { InvalidQuery }
+import ./returns { Attributes, Column }
+import ./selection { Selection }
+
+// The table that was asked for. It covers the records that the query `filter` selects, or all.
+pub data Layout { columns: List<Text>, filter: Text? = none }
+
+// `lines` are in the printed order.
+pub data Table { layout: Layout, lines: List<Line> }
+
+// It has a value for each column, which is none where a margin takes in all of them.
+pub data Line { values: List<Text?>, selection: Selection }
+
+pub data InvalidTable { message: LogLine }
+
+const margin = "(all)"
+
+pub fn Table.new(layout: Layout, attributes: Attributes) -> Table {
+  var columns = List<read Column>()
+  for at, name in layout.columns {
+    if layout.columns[..at].has(name) { fail InvalidTable { message: "{name} is given twice" } }
+    columns.push(query.find_column(name, attributes) catch InvalidQuery(problem) {
+      fail InvalidTable { message: problem.message }
+    })
+  }
+
+  covered = query.select(layout.filter else "all", attributes)
+  if covered.records.is_empty() {
+    fail InvalidTable { message: "the query selects no records" }
+  }
+
+  var lines: List<Line> = [Line { values: [], selection: covered }]
+  for column in columns { lines = break_down(lines, column) }
+  Table { layout, lines }
+}
+
+// Replaces each line by one for each value that its records have in this column, and their margin.
+fn break_down(take lines: List<Line>, column: Column) -> List<Line> {
+  var finer = List<Line>()
+  for line in take lines {
+    var parts = line.selection.split(column.codes)
+    parts.sort_by(((code, _)) => column.values[code][..])
+    for (code, selection) in take parts {
+      value = column.values[code]
+      if value == margin {
+        fail InvalidTable { message: "a record's {column.name} is (all)" }
+      }
+
+      finer.push(Line { values: line.values + [value], selection })
+    }
+
+    finer.push(Line { values: line.values + [none], selection: take line.selection })
+  }
+
+  finer
+}
+
+// Returns a query that selects a line's records, for the history.
+pub fn Layout.query_for(self, line: Line) -> Text {
+  var conditions = List<Text>()
+  if @filter is some(filter) { conditions.push("({filter})") }
+  for at, column in @columns {
+    if line.values[at] is some(value) { conditions.push(query.write_condition(column, value)) }
+  }
+
+  if conditions.is_empty() { "all" } else { conditions.join(" and ") }
+}
+
+// `totals` has what to print for each line's total, or none if that's withheld.
+pub fn Table.csv(self, totals: [Text?]) -> Text {
+  require totals.size == @lines.size
+
+  var text = csv_row(@layout.columns + ["records", "total"])
+  for at, line in @lines {
+    values: List<Text> = line.values.map(value => value else margin)
+    text.add(csv_row(values + ["{line.selection.records.size}", totals[at] else "withheld"]))
+  }
+
+  text
+}
+
+const needs_quotes = ascii_set(",\"\r\n")
+
+// The csv package would also quote a field that starts with a byte-order mark.
+fn csv_row(fields: [Text]) -> Text {
+  written = fields.map(field => if field.find_in(needs_quotes) is none {
+    field
+  } else {
+    query.quoted(field)
+  })
+
+  "{written.join(",")}\n"
+}
