@@ -8,12 +8,13 @@ import ./journal { Damaged, Journal }
 import ./query { InvalidQuery }
 import ./returns { Returns }
 import ./store { Store }
+import ./tables { InvalidTable, Layout }
 
 // No command can add up amounts without going through the gate and the journal.
-claim never uses Amounts.total except [Store.ask]
+claim never uses Amounts.total except [Store.ask, Store.publish]
 
 // Nor can one add to the history, or change a store's files in a way of its own.
-claim never uses Journal.append except [Store.ask]
+claim never uses Journal.append except [Store.ask, Store.publish]
 
 claim never uses files except [
   files.read,
@@ -30,14 +31,22 @@ type Command =
   | init(store: cli.File, csv: cli.File, Init)  // make a store from a CSV file of returns
   | sum(store: cli.File, query: Text)  // print the total of the records that a query selects
   | batch(store: cli.File)  // answer each line of standard input as a query
+  | table(store: cli.File, columns: Columns, TableOptions)  // print totals by one to three columns
   | history(store: cli.File)  // list the sums that have been released
 
 data Init {
   amount: Text,  // the confidential column. All the others are public
 }
 
+type Columns = List<Text> where 1 <= it.size <= 3, "a table needs one to three columns"
+
+data TableOptions {
+  filter: Text?,  // cover only the records that this query selects
+}
+
 Command is cli.Cli
 Init is cli.Cli { amount as "--amount COLUMN" }
+TableOptions is cli.Cli { filter as "--where QUERY" }
 
 table Outcome | code: u8 {
   done        | 0
@@ -128,6 +137,15 @@ fn reply_to(edit opened: Store, line: [u8]) -> Text {
   }
 }
 
+fn print_table(folder: Path, layout: Layout) -> Outcome {
+  var opened = Store.open(folder)
+  wanted = opened.lay_out(layout)
+  totals = opened.publish(wanted).map(total => total.map(shown => "{shown}"))
+  io.write_stdout(wanted.csv(totals))
+  close(opened)
+  :done
+}
+
 fn history(folder: Path) -> Outcome {
   var lines = List<Text>()
   store.each_release(folder, release => {
@@ -144,6 +162,8 @@ fn run(command: Command) -> Outcome {
     :init(folder, file, options) => init(folder, file, options.amount)
     :sum(folder, query) => sum(folder.path(), query)
     :batch(folder) => batch(folder.path())
+    :table(folder, columns, options) =>
+      print_table(folder.path(), Layout { columns, filter: options.filter })
     :history(folder) => history(folder.path())
   }
 }
@@ -154,6 +174,7 @@ fn main() -> u8 {
   outcome = run(command) catch e {
     match e {
       InvalidQuery(problem) => complain(:invalid, "invalid query: {problem.message}")
+      InvalidTable(problem) => complain(:invalid, "invalid table: {problem.message}")
       Damaged(damage) =>
         complain(:failed, "the store is damaged: its file {damage.file} doesn't check out")
       io.Error(problem) => complain(:failed, "{problem}")

@@ -644,3 +644,69 @@ test "zeros, ties, one dominant firm and huge amounts show only in the totals" w
   expect shown == transcript([100, 2025, 350, 4, 999], steps, :returns, :changed)
   expect shown.has(refusal) and shown.has(CommandResult { stdout: "total\nrefused\ntotal\n" })
 }
+
+const by_region_and_sector = """
+  region,sector,records,total
+  north,mining,1,withheld
+  north,retail,2,withheld
+  north,(all),3,3120.25
+  south,mining,1,withheld
+  south,retail,1,withheld
+  south,(all),2,3.50
+  (all),mining,2,2999.50
+  (all),retail,3,124.25
+  (all),(all),5,3123.75
+  """
+
+// The history that it leaves in a new store.
+const margins: List<Text> = [
+  "all", "region = north", "sector = retail", "region = south", "sector = mining",
+]
+
+test "a table releases its margins first, and is the same when it's asked for again"
+    with scenarios {
+  with_store(() => {
+    for _ in 0..2 {
+      expect run_command("table s region sector") == answer(by_region_and_sector)
+      expect recorded_queries() == margins
+    }
+
+    expect ask("firm != Elm") == refusal
+  })
+}
+
+test "a table keeps to what was released before it, and doesn't record a repeat" with scenarios {
+  with_store(() => {
+    expect ask("firm in (Ash, Birch)") == answer("120.25")
+    expect run_command("table s sector --where 'region = north'").stdout.lines()
+      == ["sector,records,total", "mining,1,withheld", "retail,2,120.25", "(all),3,withheld"]
+    expect recorded_queries() == ["firm in (Ash, Birch)"]
+  })
+}
+
+test "a mistake in a table prints no table and releases nothing" with scenarios {
+  arguments = each(
+    "",
+    "firm region sector firm",
+    "sales",
+    "region size",
+    "region region",
+    "region --where 'sales > 1'",
+    "region --where ''",
+    "region --where 'region = east'",
+  )
+  with_store(() => {
+    reply = run_command("table s {arguments}")
+    expect reply.exit_code == 2 and reply.stdout == "" and reply.stderr != ""
+    expect recorded_queries() == []
+  })
+}
+
+test "a table isn't shown if its releases can't be recorded" with scenarios {
+  fault = each(scenarios.DiskFault.full, :error)
+  with_store(() => {
+    set_disk_fault(fault)
+    reply = run_command("table s region")
+    expect reply.exit_code == 3 and reply.stdout == ""
+  })
+}

@@ -27,7 +27,8 @@ pub fn Selection.of(is_selected: [Bool]) -> Selection {
 pub fn Selection.split(self, keys: [u32]) -> List<(u32, Selection)> {
   require keys.size == @record_count
 
-  @records.group_by(record => keys[record])
+  @records
+    .group_by(record => keys[record])
     .map((key, records) => (key, Selection { records, record_count: @record_count }))
 }
 

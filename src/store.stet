@@ -10,10 +10,12 @@ import ./evidence { reveals_a_record }
 import ./gate { Gate }
 import ./groups { Groups }
 import ./journal { Damaged, Journal, Mark }
+import ./plan { Plan }
 import ./query
 import ./returns { Returns }
 import ./sealed
 import ./selection { Selection }
+import ./tables { Table }
 
 // A journal's entry. It names the records as well as the query, so that a later change to the
 // query language can't change what's remembered.
@@ -220,4 +222,29 @@ pub fn Store.ask(edit self, text: Str) -> Answer {
 
   @journal.end_turn(turn)
   :total(@returns.amounts.total(selection))
+}
+
+pub fn Store.lay_out(self, layout: tables.Layout) -> Table {
+  Table.new(layout, @returns.attributes)
+}
+
+// Releases a table's lines in one turn. Returns each one's total, or none if it's withheld.
+pub fn Store.publish(edit self, wanted: Table) -> List<Total?> {
+  var turn = @journal.take_turn((entry, _) => replay(edit @gate, entry))
+  @gate.catch_up()
+  Plan { is_shown, releases, gate } = Plan.new(@gate, wanted.lines)
+  for at in releases {
+    line = wanted.lines[at]
+    @journal.append(edit turn, encode_release(wanted.layout.query_for(line), line.selection))
+    @gate.recall(line.selection)
+  }
+
+  if releases.is_empty() { @journal.confirm(turn) }
+  @gate = gate
+  @journal.end_turn(turn)
+  List.filled_by(wanted.lines.size, at => if is_shown[at] {
+    @returns.amounts.total(wanted.lines[at].selection)
+  } else {
+    none
+  })
 }
