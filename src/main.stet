@@ -42,6 +42,7 @@ type Columns = List<Text> where 1 <= it.size <= 3, "a table needs one to three c
 
 data TableOptions {
   filter: Text?,  // cover only the records that this query selects
+  preview: Bool,  // release nothing, and only say which totals would be shown
 }
 
 Command is cli.Cli
@@ -137,10 +138,15 @@ fn reply_to(edit opened: Store, line: [u8]) -> Text {
   }
 }
 
-fn print_table(folder: Path, layout: Layout) -> Outcome {
+fn print_table(folder: Path, columns: Columns, options: TableOptions) -> Outcome {
   var opened = Store.open(folder)
-  wanted = opened.lay_out(layout)
-  totals = opened.publish(wanted).map(total => total.map(shown => "{shown}"))
+  wanted = opened.lay_out(Layout { columns, filter: options.filter })
+  totals: List<Text?> = if options.preview {
+    opened.preview(wanted).map(is_shown => if is_shown { "shown" } else { none })
+  } else {
+    opened.publish(wanted).map(total => total.map(shown => "{shown}"))
+  }
+
   io.write_stdout(wanted.csv(totals))
   close(opened)
   :done
@@ -162,8 +168,7 @@ fn run(command: Command) -> Outcome {
     :init(folder, file, options) => init(folder, file, options.amount)
     :sum(folder, query) => sum(folder.path(), query)
     :batch(folder) => batch(folder.path())
-    :table(folder, columns, options) =>
-      print_table(folder.path(), Layout { columns, filter: options.filter })
+    :table(folder, columns, options) => print_table(folder.path(), columns, options)
     :history(folder) => history(folder.path())
   }
 }

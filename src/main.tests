@@ -710,3 +710,37 @@ test "a table isn't shown if its releases can't be recorded" with scenarios {
     expect reply.exit_code == 3 and reply.stdout == ""
   })
 }
+
+// Returns a table as its preview would print it.
+fn as_preview(reply: CommandResult) -> CommandResult {
+  rows = reply.stdout.split('\n').map(row => match row.cut_last(',') {
+    (start, some(total)) if total.contains(".") => "{start},shown"
+    else => "{row}"
+  })
+
+  CommandResult { ..reply, stdout: rows.join("\n") }
+}
+
+test "a preview releases nothing, and leaves no trace in later decisions" with scenarios {
+  with_store(() => {
+    expect ask("region = south") == answer("3.50")
+    files = ["s/log", "s/head", "s/checkpoint"]
+    contents = files.map(path => read_file_bytes(path))
+    expect run_command("table s region sector --preview")
+      == as_preview(answer(by_region_and_sector))
+
+    expect files.map(path => read_file_bytes(path)) == contents
+    expect ask("firm != Ash") == answer("3023.50")
+  })
+}
+
+test "a preview counts a release that's beyond an older head" with scenarios {
+  with_store(() => {
+    head = read_file_bytes("s/head") else panic("init made it")
+    expect ask("firm != Ash") == answer("3023.50")
+    write_file("s/head", head)
+
+    expect run_command("table s region --preview").stdout.lines()
+      == ["region,records,total", "north,3,shown", "south,2,withheld", "(all),5,withheld"]
+  })
+}

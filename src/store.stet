@@ -248,3 +248,11 @@ pub fn Store.publish(edit self, wanted: Table) -> List<Total?> {
     none
   })
 }
+
+// Returns whether `publish` would now show each of a table's lines.
+pub fn Store.preview(edit self, wanted: Table) -> List<Bool> {
+  turn = @journal.take_turn((entry, _) => replay(edit @gate, entry))
+  @journal.end_turn(turn)
+  @gate.catch_up()
+  Plan.new(@gate, wanted.lines).is_shown
+}
