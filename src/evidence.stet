@@ -1,8 +1,9 @@
-// What it means for the released sums to reveal a record, and two kinds of evidence that settle
+// What it means for the released sums to reveal a record or a total, and the evidence that settles
 // whether they do. Elimination finds the evidence, and the checks here decide, so a mistake in the
 // elimination can't release or refuse anything.
 import big { Integer }
 import ./groups { Group, Groups }
+import ./selection { Selection }
 
 part proofs/evidence
 
@@ -36,6 +37,24 @@ pub spec fn reveals_a_record(groups: Groups) -> Bool {
   }
 }
 
+// Weights for the releases, and a number to divide by once they've been added.
+pub spec data Formula { weights: List<Int>, divisor: Int }
+
+// Whether this formula counts each selected record once, and cancels every other.
+pub spec fn gives_total(groups: Groups, formula: Formula, selection: Selection) -> Bool {
+  formula.weights.size == groups.release_count
+    and formula.divisor != 0
+    and every record in 0..groups.group_of.size {
+      share(groups, formula.weights, record)
+        == if selection.records.has(record) { formula.divisor } else { 0 }
+    }
+}
+
+// Whether the total of these records can be worked out by adding, subtracting and scaling releases.
+pub spec fn reveals_total(groups: Groups, selection: Selection) -> Bool {
+  any formula: Formula { gives_total(groups, formula, selection) }
+}
+
 // Evidence that a record is revealed: the weight to give each release in order to isolate it.
 pub data Attack { record: Size, weights: List<Integer> }
 
@@ -51,6 +70,19 @@ pub fn Attack.works(self, groups: Groups) -> Bool {
 
   proof lone_share_isolates(groups, values(@weights), @record)
   true
+}
+
+// Evidence that a total is revealed: the formula for it.
+pub data Derivation { weights: List<Integer>, divisor: Integer }
+
+pub fn Derivation.works(self, groups: Groups, selection: Selection) -> Bool {
+  require @weights.size == groups.release_count, selection.record_count == groups.group_of.size
+
+  parts = groups.parts_of(selection) else return false
+  var wanted = List.filled(groups.all.size, Integer.from_int(0))
+  for at in parts { wanted[at] = @divisor }
+  not @divisor.is_zero()
+    and every at, group in groups.all { group_share(group, @weights) == wanted[at] }
 }
 
 // Returns the share that these weights give to each record of a group.
@@ -84,6 +116,23 @@ pub fn Shift.hides_every_record(self, groups: Groups) -> Bool {
   true
 }
 
+// A shift that keeps every sum is also evidence that a total isn't revealed, if it changes that
+// total. One that has only part of a group needs no change, since it can trade with the other part.
+pub fn Shift.hides_total(self, groups: Groups, selection: Selection) -> Bool {
+  require @changes.size == groups.all.size, selection.record_count == groups.group_of.size
+
+  parts = groups.parts_of(selection) else return true
+  var scaled = 0, exact = Integer.from_int(0)
+  for at in parts {
+    match @changes[at] {
+      :scaled(factor) => scaled += factor
+      :exact(amount) => exact = exact.add(amount)
+    }
+  }
+
+  not @scale.mul_int(scaled).add(exact).is_zero()
+}
+
 pub fn Shift.moves(self, group: Size) -> Bool {
   require group < @changes.size
   claim result == (@amounts()[group] != 0)
@@ -94,7 +143,7 @@ pub fn Shift.moves(self, group: Size) -> Bool {
   }
 }
 
-fn Shift.keeps_every_sum(self, groups: Groups) -> Bool {
+pub fn Shift.keeps_every_sum(self, groups: Groups) -> Bool {
   require @changes.size == groups.all.size
   claim if result {
     every release in 0..groups.release_count {

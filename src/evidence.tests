@@ -1,14 +1,11 @@
-import ./selection { Selection }
-
 // Each row is a release, with a 1 for each record that it sums.
 fn released(rows: [Str]) -> Groups {
   var groups = Groups.new(rows[0].size)
-  for row in rows {
-    groups.add(Selection.of(row.bytes.map(digit => digit == '1')))
-  }
-
+  for row in rows { groups.add(selected(row)) }
   groups
 }
+
+fn selected(row: Str) -> Selection { Selection.of(row.bytes.map(digit => digit == '1')) }
 
 fn attack(record: Size, weights: [Int]) -> Attack {
   Attack { record, weights: weights.map(weight => Integer.from_int(weight)) }
@@ -49,4 +46,31 @@ test "a shift has to keep every sum, and move every lone record" {
 test "records that share a group needn't move" {
   groups = released(["1100", "1111"])
   expect shift(groups, [0, 0, 0, 0]).hides_every_record(groups)
+}
+
+fn derivation(weights: [Int], divisor: Int) -> Derivation {
+  Derivation {
+    weights: weights.map(weight => Integer.from_int(weight)),
+    divisor: Integer.from_int(divisor),
+  }
+}
+
+test "a derivation works only if it leaves exactly its records, all alike" {
+  groups = released(["111111", "110000"])
+  expect derivation([1, -1], 1).works(groups, selected("001111"))
+  expect derivation([-3, 3], -3).works(groups, selected("001111"))
+  expect not derivation([1, -1], 2).works(groups, selected("001111"))
+  expect not derivation([0, 0], 0).works(groups, selected("001111"))
+  expect not derivation([1, 0], 1).works(groups, selected("001111"))
+  expect not derivation([1, -1], 1).works(groups, selected("001110"))
+  expect not derivation([1, 1], 1).works(groups, selected("111111"))
+}
+
+test "a shift hides a total that it changes, or that has only part of a group" {
+  groups = released(["11100", "00111"])
+  change = shift(groups, [1, 1, -1, 1, 1], scale: 7)
+  expect change.keeps_every_sum(groups)
+  expect change.hides_total(groups, selected("11011"))
+  expect change.hides_total(groups, selected("01100"))
+  expect not change.hides_total(groups, selected("11100"))
 }

@@ -143,6 +143,16 @@ fn advance(edit tallies: [Int], releases: [Int], expected: Size) {
   }
 }
 
+// Returns the groups that make up a selection, or none if it has only part of one. The time that it
+// takes doesn't depend on how many other groups there are.
+pub fn Groups.parts_of(self, selection: Selection) -> List<Int>? {
+  require selection.record_count == @group_of.size
+
+  var counts = Map<Int, Int>()
+  for record in selection.records { counts.increment(@group_of[record]) }
+  if counts.any((group, count) => count < @all[group].size) { none } else { counts.keys() }
+}
+
 // Returns how many of each group's records are selected.
 fn Groups.count_selected(self, selection: Selection) -> List<Size> {
   require selection.record_count == @group_of.size

@@ -43,3 +43,19 @@ test "a very long history is searched in time" {
     expect groups.find_release(Selection.of(asked)) == rows.find(asked)
   }
 }
+
+test "a selection has parts unless it splits a group" (rows: List<[Bool; 5]>, asked: [Bool; 5]) {
+  var groups = Groups.new(5)
+  for row in rows.first_items(3) { groups.add(Selection.of(row)) }
+
+  if groups.parts_of(Selection.of(asked)) is some(parts) {
+    expect groups.group_of.map(group => parts.count(each => each == group))
+      == asked.map(is_selected => Int(is_selected))
+  } else {
+    expect any a in 0..5 {
+      any b in 0..5 {
+        groups.group_of[a] == groups.group_of[b] and asked[a] != asked[b]
+      }
+    }
+  }
+}
