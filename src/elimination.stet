@@ -5,8 +5,9 @@
 import big { Integer }
 import bytes { Bytes }
 import random
-import ./evidence { Attack, Change, Shift, add_to_each, group_share }
+import ./evidence { Attack, Change, Derivation, Shift, add_to_each, group_share }
 import ./groups { Group, Groups }
+import ./selection { Selection }
 
 data Term { release: Size, weight: Integer }
 
@@ -58,18 +59,33 @@ fn Basis.eliminate(edit self, groups: Groups, release: Size) {
 
 // Returns a weight for each release, which together take every row's pivot out of `release`.
 fn Basis.cancel_pivots(self, groups: Groups, release: Size) -> List<Integer> {
-  scale = @common_share(row => groups.all[row.pivot].releases.has(release))
+  Derivation { weights, divisor } =
+    @match_pivots(groups, pivot => groups.all[pivot].releases.has(release))
+  var opposite = weights.map(weight => weight.neg())
+  opposite[release] = divisor
+  opposite
+}
+
+// Returns the only formula in the rows that could give a selection's total.
+pub fn Basis.derive(self, groups: Groups, selection: Selection) -> Derivation {
+  var is_selected = List.filled(groups.all.size, false)
+  for record in selection.records { is_selected[groups.group_of[record]] = true }
+  @match_pivots(groups, pivot => is_selected[pivot])
+}
+
+// Returns the formula that counts each of these pivots once, and cancels the others.
+fn Basis.match_pivots(self, groups: Groups, is_counted: fn(Size) -> Bool) -> Derivation {
+  divisor = @common_share(row => is_counted(row.pivot))
   var weights = List.filled(groups.release_count, Integer.from_int(0))
   for row in @rows {
-    if not groups.all[row.pivot].releases.has(release) { continue }
-    factor = divide_exactly(scale, row.share)
+    if not is_counted(row.pivot) { continue }
+    factor = divide_exactly(divisor, row.share)
     for term in row.terms {
-      weights[term.release] = weights[term.release].sub(term.weight.mul(factor))
+      weights[term.release] = weights[term.release].add(term.weight.mul(factor))
     }
   }
 
-  weights[release] = scale
-  weights
+  Derivation { weights, divisor }
 }
 
 // Returns a group that these weights don't cancel. One in the fewest releases keeps the rows short.
@@ -132,8 +148,7 @@ pub fn Basis.examine(self, groups: Groups, largest_change: u32 = u32.max_value()
 
   var rng = random.new(groups.release_count)
   loop {
-    draws = List.filled_by(groups.all.size, _ => u32(1 + rng.below(largest_change)))
-    shift = @balance(groups, draws)
+    shift = @draw_shift(groups, edit rng, largest_change)
     row = @rows.first_where(row => groups.all[row.pivot].size == 1 and not shift.moves(row.pivot))
       else return :hidden(shift)
 
@@ -142,8 +157,9 @@ pub fn Basis.examine(self, groups: Groups, largest_change: u32 = u32.max_value()
   }
 }
 
-// Returns the shift that keeps every sum, given the changes to the groups that aren't pivots.
-fn Basis.balance(self, groups: Groups, draws: [u32]) -> Shift {
+// Returns a shift that keeps every sum, with random changes to the groups that aren't pivots.
+pub fn Basis.draw_shift(self, groups: Groups, edit rng: random.Rng, largest_change: u32) -> Shift {
+  draws = List.filled_by(groups.all.size, _ => u32(1 + rng.below(largest_change)))
   var drifts = List<Int>.filled(groups.release_count, 0)
   for at, group in groups.all { add_to_each(edit drifts, group.releases, draws[at]) }
 

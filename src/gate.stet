@@ -1,4 +1,5 @@
 // Decides whether the sum of a selection may be released. It's never given an amount.
+import random
 import ./elimination { Basis }
 import ./evidence { reveals_a_record }
 import ./groups { Groups }
@@ -63,6 +64,35 @@ pub fn Gate.decide(self, selection: Selection) -> Decision uses nothing {
     :revealed(attack) if attack.works(next.groups) => :refused(proof_only(next.groups))
     else => panic("the elimination gave false evidence")
   }
+}
+
+// Returns whether each of these selections' totals can be worked out from the releases. One shift
+// nearly always settles all of those that can't, and the draws only affect how long this takes.
+pub fn Gate.reveals_totals(
+  self,
+  selections: [Selection],
+  largest_change: u32 = u32.max_value(),
+) -> List<Bool> uses nothing {
+  require @basis.release_count == @groups.release_count
+
+  var are_revealed = List<Bool>()
+  var rng = random.new(@groups.release_count)
+  while are_revealed.size < selections.size {
+    shift = @basis.draw_shift(@groups, edit rng, largest_change)
+    if not shift.keeps_every_sum(@groups) { panic("the elimination gave false evidence") }
+
+    while selections.get(are_revealed.size) is some(selection) {
+      if shift.hides_total(@groups, selection) {
+        are_revealed.push(false)
+      } else if @basis.derive(@groups, selection).works(@groups, selection) {
+        are_revealed.push(true)
+      } else {
+        break
+      }
+    }
+  }
+
+  are_revealed
 }
 
 // A refusal depends only on which records are selected, now and in the earlier releases. So a false

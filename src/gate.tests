@@ -50,3 +50,15 @@ test "matches a plain model over a run of queries" (queries: List<[Bool; 8]>) {
     if is_safe { released.push(sum) }
   }
 }
+
+// With small changes, many draws are unlucky.
+test "knows which totals can be worked out, however the draws fall" (rows: List<[Bool; 6]>) {
+  sums = rows.first_items(6).map(row => copy row[..])
+  var gate = Gate.new(6)
+  for sum in sums { gate.recall(Selection.of(sum)) }
+  gate.catch_up()
+
+  totals = List.filled_by(64, bits => List.filled_by(6, record => (bits >> record) & 1 == 1))
+  expect gate.reveals_totals(totals.map(total => Selection.of(total)), each(3, u32.max_value()))
+    == totals.map(total => plain.reveals_total(sums, total))
+}

@@ -9,6 +9,12 @@ pub fn reveals_a_record(sums: [List<Bool>], record_count: Size) -> Bool {
   }
 }
 
+// And so is a total, if being told it would add nothing.
+pub fn reveals_total(sums: [List<Bool>], total: [Bool]) -> Bool {
+  equations = sums.map(sum => sum.map(is_selected => Int(is_selected)))
+  rank(equations + [total.map(is_selected => Int(is_selected))]) == rank(equations)
+}
+
 fn rank(take rows: List<List<Int>>) -> Int {
   var count = 0
   while rows.pop() is some(top) {
