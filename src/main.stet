@@ -1,4 +1,5 @@
 // totals: releases sums over confidential returns, unless together they'd reveal one of them.
+import big { Integer }
 import cli
 import io
 import printf
@@ -31,23 +32,26 @@ type Command =
   | init(store: cli.File, csv: cli.File, Init)  // make a store from a CSV file of returns
   | sum(store: cli.File, query: Text)  // print the total of the records that a query selects
   | batch(store: cli.File)  // answer each line of standard input as a query
-  | table(store: cli.File, columns: Columns, TableOptions)  // print totals by one to three columns
+  | table(store: cli.File, column: Columns, TableOptions)  // print totals by one to three columns
   | history(store: cli.File)  // list the sums that have been released
 
 data Init {
   amount: Text,  // the confidential column. All the others are public
 }
 
-type Columns = List<Text> where 1 <= it.size <= 3, "a table needs one to three columns"
+type Columns = List<Text> where it.size > 0 and it.size <= 3, "a table needs one to three columns"
+
+type Least = Integer where it.sign() > 0, "must be a whole number from 1 up"
 
 data TableOptions {
-  filter: Text?,  // cover only the records that this query selects
-  preview: Bool,  // release nothing, and only say which totals would be shown
+  filter: Text?,                       // cover only the records that this query selects
+  least: Least = Integer.from_int(1),  // withhold and protect lines with fewer records than this
+  preview: Bool,                       // release nothing, and only say which totals would be shown
 }
 
 Command is cli.Cli
 Init is cli.Cli { amount as "--amount COLUMN" }
-TableOptions is cli.Cli { filter as "--where QUERY" }
+TableOptions is cli.Cli { filter as "--where QUERY", least as "--least N" }
 
 table Outcome | code: u8 {
   done        | 0
@@ -139,12 +143,15 @@ fn reply_to(edit opened: Store, line: [u8]) -> Text {
 }
 
 fn print_table(folder: Path, columns: Columns, options: TableOptions) -> Outcome {
+  // No line has that many records, so any larger number means the same.
+  least = options.least.to_int() else Int.max_value()
+
   var opened = Store.open(folder)
   wanted = opened.lay_out(Layout { columns, filter: options.filter })
   totals: List<Text?> = if options.preview {
-    opened.preview(wanted).map(is_shown => if is_shown { "shown" } else { none })
+    opened.preview(wanted, least).map(is_shown => if is_shown { "shown" } else { none })
   } else {
-    opened.publish(wanted).map(total => total.map(shown => "{shown}"))
+    opened.publish(wanted, least).map(total => total.map(shown => "{shown}"))
   }
 
   io.write_stdout(wanted.csv(totals))

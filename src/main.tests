@@ -694,6 +694,12 @@ test "a mistake in a table prints no table and releases nothing" with scenarios 
     "region --where 'sales > 1'",
     "region --where ''",
     "region --where 'region = east'",
+    "region --least 0",
+    "region --least -1",
+    "region --least 2.5",
+    "region --least two",
+    "region --least ''",
+    "region --least",
   )
   with_store(() => {
     reply = run_command("table s {arguments}")
@@ -742,5 +748,41 @@ test "a preview counts a release that's beyond an older head" with scenarios {
 
     expect run_command("table s region --preview").stdout.lines()
       == ["region,records,total", "north,3,shown", "south,2,withheld", "(all),5,withheld"]
+  })
+}
+
+test "a small line is withheld, and so is one that would give it away" with scenarios {
+  with_store(() => {
+    expect run_command("table s region --least 3").stdout.lines()
+      == ["region,records,total", "north,3,withheld", "south,2,withheld", "(all),5,3123.75"]
+
+    // It's only protected from that table.
+    expect ask("region = south") == answer("3.50")
+  })
+}
+
+test "a small line that could be worked out already causes no other to be withheld" with scenarios {
+  earlier = each("region = south", "all\nregion = north")
+  with_store(() => {
+    expect run_command("batch s", input: earlier).exit_code == 0
+    expect run_command("table s region --least 3").stdout.lines()
+      == ["region,records,total", "north,3,3120.25", "south,2,withheld", "(all),5,3123.75"]
+  })
+}
+
+test "a small line is protected from what the table adds to earlier releases" with scenarios {
+  with_store(() => {
+    expect ask("region = north") == answer("3120.25")
+    expect run_command("table s region --least 3").stdout.lines()
+      == ["region,records,total", "north,3,3120.25", "south,2,withheld", "(all),5,withheld"]
+  })
+}
+
+test "even the grand total may be small" with scenarios {
+  least = each("6", "99999999999999999999")
+  with_store(() => {
+    expect run_command("table s region --least {least}").stdout.lines()
+      == ["region,records,total", "north,3,withheld", "south,2,withheld", "(all),5,withheld"]
+    expect recorded_queries() == []
   })
 }

@@ -229,10 +229,10 @@ pub fn Store.lay_out(self, layout: tables.Layout) -> Table {
 }
 
 // Releases a table's lines in one turn. Returns each one's total, or none if it's withheld.
-pub fn Store.publish(edit self, wanted: Table) -> List<Total?> {
+pub fn Store.publish(edit self, wanted: Table, least: Int) -> List<Total?> {
   var turn = @journal.take_turn((entry, _) => replay(edit @gate, entry))
   @gate.catch_up()
-  Plan { is_shown, releases, gate } = Plan.new(@gate, wanted.lines)
+  Plan { is_shown, releases, gate } = Plan.new(@gate, wanted.lines, least)
   for at in releases {
     line = wanted.lines[at]
     @journal.append(edit turn, encode_release(wanted.layout.query_for(line), line.selection))
@@ -250,9 +250,9 @@ pub fn Store.publish(edit self, wanted: Table) -> List<Total?> {
 }
 
 // Returns whether `publish` would now show each of a table's lines.
-pub fn Store.preview(edit self, wanted: Table) -> List<Bool> {
+pub fn Store.preview(edit self, wanted: Table, least: Int) -> List<Bool> {
   turn = @journal.take_turn((entry, _) => replay(edit @gate, entry))
   @journal.end_turn(turn)
   @gate.catch_up()
-  Plan.new(@gate, wanted.lines).is_shown
+  Plan.new(@gate, wanted.lines, least).is_shown
 }
