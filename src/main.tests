@@ -786,3 +786,122 @@ test "even the grand total may be small" with scenarios {
     expect recorded_queries() == []
   })
 }
+
+const invented_returns = """
+  firm,region,sector,form,staff,turnover
+  f01,north,food,ltd,60,310.25
+  f02,north,food,ltd,2,510.50
+  f03,north,food,,20,90.00
+  f04,north,food,ltd,20,380.00
+  f05,north,mining,sole trader,5,690.25
+  f06,north,mining,ltd,2,140.25
+  f07,north,retail,sole trader,5,830.25
+  f08,north,retail,sole trader,60,220.25
+  f09,north,retail,sole trader,60,480.00
+  f10,north,retail,coop,60,500.00
+  f11,north,retail,ltd,20,610.25
+  f12,south,food,sole trader,20,390.00
+  f13,south,food,,12,400.00
+  f14,south,food,,12,770.25
+  f15,south,mining,sole trader,8,210.00
+  f16,south,mining,ltd,12,60.00
+  f17,south,mining,,60,810.25
+  f18,south,retail,ltd,2,440.00
+  f19,south,retail,,8,530.00
+  f20,south,retail,,60,240.25
+  f21,south,retail,ltd,8,760.25
+  f22,"west, isles",food,ltd,8,130.00
+  f23,"west, isles",food,ltd,8,750.00
+  f24,"west, isles",food,,2,230.25
+  f25,"west, isles",retail,ltd,8,60.25
+  f26,"west, isles",retail,ltd,8,870.25
+  f27,"west, isles",retail,ltd,60,370.25
+  """
+
+test "a publisher previews a table, releases three, and can't be attacked afterward"
+    with scenarios {
+  with_tool(() => {
+    write_file("returns.csv", invented_returns)
+    expect run_command("init s returns.csv --amount turnover")
+      == answer("stored 27 records\npublic columns: firm, region, sector, form, staff")
+
+    expect run_command("table s region sector --preview") == answer("""
+      region,sector,records,total
+      north,food,4,shown
+      north,mining,2,shown
+      north,retail,5,shown
+      north,(all),11,shown
+      south,food,3,shown
+      south,mining,3,shown
+      south,retail,4,shown
+      south,(all),10,shown
+      "west, isles",food,3,shown
+      "west, isles",retail,3,shown
+      "west, isles",(all),6,shown
+      (all),food,10,shown
+      (all),mining,5,shown
+      (all),retail,12,shown
+      (all),(all),27,shown
+      """)
+
+    expect run_command("table s region sector --least 3") == answer("""
+      region,sector,records,total
+      north,food,4,withheld
+      north,mining,2,withheld
+      north,retail,5,2640.75
+      north,(all),11,4762.00
+      south,food,3,withheld
+      south,mining,3,withheld
+      south,retail,4,1970.50
+      south,(all),10,4611.00
+      "west, isles",food,3,1110.25
+      "west, isles",retail,3,1300.75
+      "west, isles",(all),6,2411.00
+      (all),food,10,3961.25
+      (all),mining,5,1910.75
+      (all),retail,12,5912.00
+      (all),(all),27,11784.00
+      """)
+
+    expect run_command("table s form --where 'staff >= 10'") == answer("""
+      form,records,total
+      ,5,2310.75
+      coop,1,withheld
+      ltd,5,1730.75
+      sole trader,3,withheld
+      (all),14,5631.75
+      """)
+
+    expect run_command("table s region --where 'sector = minning'") == CommandResult {
+      exit_code: 2,
+      stderr: "totals: invalid table: the query selects no records\n",
+    }
+
+    expect ask("region = south and firm != f12") == refusal
+
+    expect run_command("history s") == answer("""
+      1. 27 records: all
+      2. 12 records: sector = retail
+      3. 11 records: region = north
+      4. 10 records: region = south
+      5. 10 records: sector = food
+      6. 6 records: region = "west, isles"
+      7. 5 records: sector = mining
+      8. 5 records: region = north and sector = retail
+      9. 4 records: region = south and sector = retail
+      10. 3 records: region = "west, isles" and sector = food
+      11. 3 records: region = "west, isles" and sector = retail
+      12. 14 records: (staff >= 10)
+      13. 5 records: (staff >= 10) and form = ""
+      14. 5 records: (staff >= 10) and form = ltd
+      """)
+
+    expect run_command("table s sector --least 6") == answer("""
+      sector,records,total
+      food,10,3961.25
+      mining,5,withheld
+      retail,12,5912.00
+      (all),27,11784.00
+      """)
+  })
+}
