@@ -3,6 +3,8 @@
 
 The queries are spread over many runs, so numbers of over 64 bits pass through the checkpoint.
 """
+import collections
+import itertools
 import os
 import random
 import subprocess
@@ -20,18 +22,27 @@ def subtract(row, factor, other):
     return [a - factor * b for a, b in zip(row, other)] if factor else row
 
 
-def with_sum(rows, selected):
-    """Adds an equation to reduced rows, which are keyed by their pivots."""
+def remainder(rows, selected):
+    """Returns what reduced rows, which are keyed by their pivots, leave unknown of a sum."""
     added = [Fraction(record in selected) for record in range(RECORDS)]
     for pivot, row in rows.items():
         added = subtract(added, added[pivot], row)
+    return added
 
+
+def with_sum(rows, selected):
+    """Adds an equation to reduced rows."""
+    added = remainder(rows, selected)
     pivot = next((record for record, cell in enumerate(added) if cell), None)
     if pivot is None:
         return rows
 
     added = [cell / added[pivot] for cell in added]
     return {pivot: added, **{key: subtract(row, row[pivot], added) for key, row in rows.items()}}
+
+
+def reveals_a_record(rows):
+    return any(sum(cell != 0 for cell in row) == 1 for row in rows.values())
 
 
 def check(store, smallest, largest):
@@ -48,7 +59,7 @@ def check(store, smallest, largest):
             selected = random.sample(range(RECORDS), random.randint(smallest, largest))
             queries += f"id in ({', '.join(map(str, selected))})\n"
             trial = with_sum(rows, selected)
-            if any(sum(cell != 0 for cell in row) == 1 for row in trial.values()):
+            if reveals_a_record(trial):
                 expected.append("refused")
                 refusals += 1
             else:
@@ -61,7 +72,76 @@ def check(store, smallest, largest):
     assert refusals > 0, store
 
 
+ALL = "(all)"
+
+
+def table_lines(records, covered, columns):
+    """Returns each line's values and records, in the printed order."""
+    lines = collections.defaultdict(set)
+    for record in covered:
+        for values in itertools.product(*[(records[record][column], ALL) for column in columns]):
+            lines[values].add(record)
+    return sorted(lines.items(), key=lambda line: [(value == ALL, value) for value in line[0]])
+
+
+def check_tables(store, reasons):
+    """Asks one store for several tables, and counts the reasons for its decisions."""
+    choices = {"a": ["x", "", "y"], "b": ["10", "9", "Z", "z"], "c": ["p", "p", "p", "q"]}
+    records = [{name: random.choice(values) for name, values in choices.items()} for _ in range(RECORDS)]
+    amounts = [random.randrange(-10**12, 10**12) for _ in range(RECORDS)]
+    with open("returns.csv", "w") as file:
+        file.write("id,a,b,c,amount\n")
+        for at, record in enumerate(records):
+            file.write(f"{at},{','.join(record.values())},{amounts[at]}\n")
+    run("init", store, "returns.csv", "--amount", "amount")
+
+    rows, released, history = {}, [], []
+    for _ in range(4):
+        columns = random.sample(list(choices), random.randint(1, 3))
+        least = random.choice([1, 3, 4, 6, 12])
+        count = random.choice([RECORDS, RECORDS, RECORDS - 2, 30])
+        conditions = [f"(id < {count})"] if count < RECORDS else []
+        arguments = ["table", store, *columns, "--least", str(least)]
+        arguments += ["--where", f"id < {count}"] if conditions else []
+
+        lines = table_lines(records, range(count), columns)
+        small = [selected for _, selected in lines if len(selected) < least]
+        secrets = [selected for selected in small if any(remainder(rows, selected))]
+        reasons["known already"] += len(small) - len(secrets)
+
+        totals = {}
+        for values, selected in sorted(lines, key=lambda line: (-line[0].count(ALL), -len(line[1]))):
+            trial = with_sum(rows, selected)
+            if len(selected) < least:
+                reasons["small"] += 1
+            elif reveals_a_record(trial):
+                reasons["refused"] += 1
+            elif any(not any(remainder(trial, secret)) for secret in secrets):
+                reasons["gives away a small line"] += 1
+            else:
+                totals[values] = f"{sum(amounts[record] for record in selected)}.00"
+                reasons["repeat" if selected in released else "released"] += 1
+                if selected not in released:
+                    own = [f"{name} = " + (value or '""') for name, value in zip(columns, values) if value != ALL]
+                    query = " and ".join(conditions + own) or "all"
+                    history.append(f"{len(history) + 1}. {len(selected)} records: {query}")
+                    released.append(selected)
+                    rows = trial
+
+        for options, shown in [(["--preview"], dict.fromkeys(totals, "shown")), ([], totals), ([], totals)]:
+            expected = [[*columns, "records", "total"]]
+            expected += [[*values, str(len(selected)), shown.get(values, "withheld")] for values, selected in lines]
+            assert run(*arguments, *options).splitlines() == list(map(",".join, expected)), (arguments, options)
+
+        assert run("history", store).splitlines() == history, arguments
+
+
 random.seed(1)
 check("pairs", 2, 2)
 check("sparse", 2, 5)
 check("dense", 24, 40)
+
+reasons = collections.Counter()
+for number in range(20):
+    check_tables(f"tables{number}", reasons)
+assert len(reasons) == 6 and min(reasons.values()) >= 20, reasons
