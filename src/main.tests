@@ -113,6 +113,11 @@ test "a store with a damaged or missing file answers nothing" with scenarios {
       reply = ask(query)
       expect reply.exit_code == 3 and reply.stdout == ""
     }
+
+    for option in ["", "--preview"] {
+      reply = run_command("table s region {option}")
+      expect reply.exit_code == 3 and reply.stdout == ""
+    }
   })
 }
 
@@ -260,12 +265,15 @@ test "whatever fails while an older head is brought up to date, no release is lo
 }
 
 // A batch takes a turn for each query, so only one with a single query is a single step.
-table Concurrent       | arguments: Str    | input: Str {
-  everyone             | "sum s all"       | ""
-  all_but_one          | "sum s firm!=Elm" | ""
-  batch_of_everyone    | "batch s"         | "all\n"
-  batch_of_all_but_one | "batch s"         | "firm != Elm\n"
-  history              | "history s"       | ""
+table Concurrent       | arguments: Str             | input: Str {
+  everyone             | "sum s all"                | ""
+  all_but_one          | "sum s firm!=Elm"          | ""
+  batch_of_everyone    | "batch s"                  | "all\n"
+  batch_of_all_but_one | "batch s"                  | "firm != Elm\n"
+  history              | "history s"                | ""
+  by_region            | "table s region"           | ""
+  by_sector            | "table s sector --least 3" | ""
+  preview              | "table s region --preview" | ""
 }
 
 test "two commands at once act as if one ran after the other" (
@@ -431,9 +439,10 @@ test "an open batch stops when its history is damaged" with scenarios {
 type Money = Decimal(2)
 
 // Makes a store in the folder s, whose records have these amounts and the ids 0, 1, 2 and so on.
+// The column `half` says whether the id is odd.
 fn init_with(cents: [Int]) -> CommandResult {
-  var file = "id,amount\n"
-  for id, units in cents { file.add("{id},{Money.units(units)}\n") }
+  var file = "id,half,amount\n"
+  for id, units in cents { file.add("{id},{id % 2},{Money.units(units)}\n") }
   write_file("drawn.csv", file)
   run_command("init s drawn.csv --amount amount")
 }
@@ -560,7 +569,13 @@ fn Request.query(self) -> Text {
 
 type StoreFile = returns | log | head | checkpoint
 
-type Step = sum(Request) | batch(Request, Request, Request) | sum_on_full_disk(Request)
+type Step =
+  | sum(Request)
+  | batch(Request, Request, Request)
+  | sum_on_full_disk(Request)
+  | table(Request, least: SmallCount, is_preview: Bool)
+
+type SmallCount = Int where 0 <= it <= 6
 
 type Steps = List<Step> where it.size <= 6
 
@@ -593,6 +608,11 @@ fn transcript(
           set_disk_fault(:full, optional: true)
           replies.push(ask(request.query()))
           set_disk_fault(:ok)
+        }
+        :table(request, least, is_preview) => {
+          options = "--where '{request.query()}' --least {least}"
+          reply = run_command("table s half {options} {if is_preview { "--preview" } else { "" }}")
+          replies.push(if is_preview { reply } else { as_preview(reply) })
         }
       }
 
@@ -638,6 +658,9 @@ test "zeros, ties, one dominant firm and huge amounts show only in the totals" w
     :sum(:mistake(:by_amount)),
     :batch(everyone, three, pair),
     :batch(:mistake(:by_exact_amount), :records([false; 5]), everyone),
+    :table(everyone, 3, true),
+    :table(everyone, 3, false),
+    :table(everyone, 1, false),
   ]
 
   shown = transcript(odd, steps, :returns, :changed)
@@ -784,6 +807,50 @@ test "even the grand total may be small" with scenarios {
     expect run_command("table s region --least {least}").stdout.lines()
       == ["region,records,total", "north,3,withheld", "south,2,withheld", "(all),5,withheld"]
     expect recorded_queries() == []
+  })
+}
+
+test "whatever fails, a table is recorded before it's printed, and asking again finishes it"
+    with scenarios {
+  set_time_limit(120s)
+  (least, whole) = each((1, margins), (3, copy margins[..1]))
+  runs = each(1, 2)
+  command = "table s region sector --least {least}"
+  with_store(() => {
+    preview = run_command("{command} --preview")
+    replies = simulate(() => List.filled_by(runs, _ => run_command(command)))
+    power_loss()
+
+    recorded = recorded_queries()
+    expect recorded == whole.first_items(recorded.size)
+    if replies.any(reply => reply.stdout != "") { expect recorded == whole }
+
+    again = run_command(command)
+    expect as_preview(again) == preview and recorded_queries() == whole
+    for reply in replies {
+      expect again.stdout.starts_with(reply.stdout)
+      if reply.exit_code == 0 { expect reply.stdout == again.stdout }
+    }
+  })
+}
+
+test "whatever fails, two tables and a sum at once give away no record" with scenarios {
+  set_time_limit(120s)
+  commands = ["table s region", "table s sector", "sum s 'firm in (Ash, Birch)'"]
+  with_store(() => {
+    replies = simulate(() => tasks.map_index(3, at => run_command(commands[at])))
+    power_loss()
+
+    // The pair would give away Cedar with the north, and Dale with retail.
+    recorded = recorded_queries()
+    if recorded.has("firm in (Ash, Birch)") {
+      expect not recorded.has("region = north") and not recorded.has("sector = retail")
+      expect not recorded.has("region = south") and not recorded.has("sector = mining")
+    }
+
+    if replies[0].stdout.contains("3120.25") { expect recorded.has("region = north") }
+    if replies[1].stdout.contains("124.25") { expect recorded.has("sector = retail") }
+    if replies[2].stdout != "" { expect recorded.has("firm in (Ash, Birch)") }
   })
 }
 
