@@ -77,12 +77,26 @@ pub data Derivation { weights: List<Integer>, divisor: Integer }
 
 pub fn Derivation.works(self, groups: Groups, selection: Selection) -> Bool {
   require @weights.size == groups.release_count, selection.record_count == groups.group_of.size
+  claim if result { reveals_total(groups, selection) }
 
   parts = groups.parts_of(selection) else return false
-  var wanted = List.filled(groups.all.size, Integer.from_int(0))
-  for at in parts { wanted[at] = @divisor }
-  not @divisor.is_zero()
-    and every at, group in groups.all { group_share(group, @weights) == wanted[at] }
+  if @divisor.is_zero() { return false }
+
+  var times = List<Int>.filled(groups.all.size, 0)
+  add_to_each(edit times, parts, 1)
+  if any at, group in groups.all {
+    group_share(group, @weights).compare(@divisor.mul_int(times[at])) != 0
+  } {
+    return false
+  }
+
+  proof parts_give_total(
+    groups,
+    Formula { weights: values(@weights), divisor: @divisor.value() },
+    parts,
+    selection,
+  )
+  true
 }
 
 // Returns the share that these weights give to each record of a group.
@@ -120,17 +134,28 @@ pub fn Shift.hides_every_record(self, groups: Groups) -> Bool {
 // total. One that has only part of a group needs no change, since it can trade with the other part.
 pub fn Shift.hides_total(self, groups: Groups, selection: Selection) -> Bool {
   require @changes.size == groups.all.size, selection.record_count == groups.group_of.size
+  proved require @changes_no_sum(groups)
+  claim if result { not reveals_total(groups, selection) }
 
-  parts = groups.parts_of(selection) else return true
+  parts = groups.parts_of(selection) else {
+    proof split_total_is_hidden(groups, selection)
+    return true
+  }
+
   var scaled = 0, exact = Integer.from_int(0)
-  for at in parts {
-    match @changes[at] {
+  for at, group in parts {
+    invariant @scale.value() * scaled + exact.value() == weighted(parts[..at], @amounts())
+
+    match @changes[group] {
       :scaled(factor) => scaled += factor
       :exact(amount) => exact = exact.add(amount)
     }
   }
 
-  not @scale.mul_int(scaled).add(exact).is_zero()
+  if @scale.mul_int(scaled).add(exact).is_zero() { return false }
+
+  proof changed_total_is_hidden(groups, @amounts(), parts, selection)
+  true
 }
 
 pub fn Shift.moves(self, group: Size) -> Bool {
@@ -143,13 +168,11 @@ pub fn Shift.moves(self, group: Size) -> Bool {
   }
 }
 
+pub spec fn Shift.changes_no_sum(self, groups: Groups) -> Bool { is_unnoticed(groups, @amounts()) }
+
 pub fn Shift.keeps_every_sum(self, groups: Groups) -> Bool {
   require @changes.size == groups.all.size
-  claim if result {
-    every release in 0..groups.release_count {
-      drift(groups.all, @amounts(), release, groups.all.size) == 0
-    }
-  }
+  claim if result { @changes_no_sum(groups) }
 
   var scaled = List<Int>.filled(groups.release_count, 0)
   var exact = List.filled(groups.release_count, Integer.from_int(0))

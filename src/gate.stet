@@ -1,7 +1,7 @@
 // Decides whether the sum of a selection may be released. It's never given an amount.
 import random
 import ./elimination { Basis }
-import ./evidence { reveals_a_record }
+import ./evidence { reveals_a_record, reveals_total }
 import ./groups { Groups }
 import ./selection { Selection }
 
@@ -74,14 +74,24 @@ pub fn Gate.reveals_totals(
   largest_change: u32 = u32.max_value(),
 ) -> List<Bool> uses nothing {
   require @basis.release_count == @groups.release_count
+  claim result.size == selections.size
+  claim every at, is_revealed in result { is_revealed == reveals_total(@groups, selections[at]) }
 
   var are_revealed = List<Bool>()
   var rng = random.new(@groups.release_count)
   while are_revealed.size < selections.size {
+    invariant are_revealed.size <= selections.size and every at, is_revealed in are_revealed {
+      is_revealed == reveals_total(@groups, selections[at])
+    }
+
     shift = @basis.draw_shift(@groups, edit rng, largest_change)
     if not shift.keeps_every_sum(@groups) { panic("the elimination gave false evidence") }
 
     while selections.get(are_revealed.size) is some(selection) {
+      invariant are_revealed.size <= selections.size and every at, is_revealed in are_revealed {
+        is_revealed == reveals_total(@groups, selections[at])
+      }
+
       if shift.hides_total(@groups, selection) {
         are_revealed.push(false)
       } else if @basis.derive(@groups, selection).works(@groups, selection) {

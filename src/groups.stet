@@ -48,6 +48,24 @@ pub spec fn Groups.follows(self, earlier: Groups, selection: Selection) -> Bool 
     }
 }
 
+// Whether these groups have each selected record once, and no other record.
+pub spec fn Groups.are_parts_of(self, parts: [Int], selection: Selection) -> Bool {
+  (every group in parts { 0 <= group < @all.size }) and every record, group in @group_of {
+    parts.count_of(group) == if selection.records.has(record) { 1 } else { 0 }
+  }
+}
+
+// Whether a selected record shares its group with one that isn't selected.
+pub spec fn Groups.is_split_by(self, selection: Selection) -> Bool {
+  any inside in 0..@group_of.size {
+    any outside in 0..@group_of.size {
+      @group_of[inside] == @group_of[outside]
+        and selection.records.has(inside)
+        and not selection.records.has(outside)
+    }
+  }
+}
+
 // Whether both have the same equations, however their groups are numbered.
 pub spec fn Groups.has_same_sums(self, other: Groups) -> Bool {
   @group_of.size == other.group_of.size
@@ -147,9 +165,32 @@ fn advance(edit tallies: [Int], releases: [Int], expected: Size) {
 // takes doesn't depend on how many other groups there are.
 pub fn Groups.parts_of(self, selection: Selection) -> List<Int>? {
   require selection.record_count == @group_of.size
+  claim if result is some(parts) {
+    @are_parts_of(parts, selection)
+  } else {
+    @is_split_by(selection)
+  }
 
   var counts = Map<Int, Int>()
-  for record in selection.records { counts.increment(@group_of[record]) }
+  for at, record in selection.records {
+    invariant every group, count in counts { 0 <= group < @all.size and count > 0 }
+    invariant every group in 0..@all.size {
+      (counts.get(group) else 0) == members(@group_of, selection.records[..at], group)
+    }
+
+    counts.increment(@group_of[record])
+  }
+
+  prove every record, group in @group_of {
+    selection.records.has(record) or members(@group_of, selection.records, group) < @all[group].size
+  } by {
+    members_fit(@group_of, selection.records, group, @group_of.size, record)
+  }
+
+  prove every group, count in counts { count >= @all[group].size or @is_split_by(selection) } by {
+    part_splits_group(self, selection, group)
+  }
+
   if counts.any((group, count) => count < @all[group].size) { none } else { counts.keys() }
 }
 

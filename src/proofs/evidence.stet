@@ -144,12 +144,15 @@ proof fn shift_defeats(groups: Groups, amounts: [Int], weights: [Int], record: I
   }
 }
 
+spec fn is_unnoticed(groups: Groups, amounts: [Int]) -> Bool {
+  amounts.size == groups.all.size and every release in 0..groups.release_count {
+    drift(groups.all, amounts, release, groups.all.size) == 0
+  }
+}
+
 spec fn is_hiding(groups: Groups, amounts: [Int]) -> Bool {
-  amounts.size == groups.all.size
-    and (every at, group in groups.all { group.size > 1 or amounts[at] != 0 })
-    and every release in 0..groups.release_count {
-      drift(groups.all, amounts, release, groups.all.size) == 0
-    }
+  is_unnoticed(groups, amounts)
+    and every at, group in groups.all { group.size > 1 or amounts[at] != 0 }
 }
 
 proof fn shift_hides(groups: Groups, amounts: [Int]) {
@@ -161,6 +164,88 @@ proof fn shift_hides(groups: Groups, amounts: [Int]) {
   } by {
     shift_defeats(groups, amounts, combination.weights, record)
   }
+}
+
+// A formula that counts each of a selection's groups once, and cancels the others, gives its total.
+proof fn parts_give_total(groups: Groups, formula: Formula, parts: [Int], selection: Selection) {
+  require formula.weights.size == groups.release_count, formula.divisor != 0
+  require groups.are_parts_of(parts, selection)
+  require every at, group in groups.all {
+    weighted(group.releases, formula.weights) == formula.divisor * parts.count_of(at)
+  }
+
+  claim reveals_total(groups, selection)
+
+  records_have_their_groups_share(groups, formula.weights)
+  prove gives_total(groups, formula, selection)
+}
+
+// Every formula counts the records of one group alike.
+proof fn split_total_is_hidden(groups: Groups, selection: Selection) {
+  require groups.is_split_by(selection)
+  claim not reveals_total(groups, selection)
+
+  prove every formula: Formula { not gives_total(groups, formula, selection) } by {
+    if formula.weights.size == groups.release_count {
+      records_have_their_groups_share(groups, formula.weights)
+    }
+  }
+}
+
+// If no release changes, no formula's result does. But one that gave a total would change with it.
+proof fn changed_total_is_hidden(
+  groups: Groups,
+  amounts: [Int],
+  parts: [Int],
+  selection: Selection,
+) {
+  require is_unnoticed(groups, amounts), groups.are_parts_of(parts, selection)
+  require weighted(parts, amounts) != 0
+  claim not reveals_total(groups, selection)
+
+  prove every formula: Formula { not gives_total(groups, formula, selection) } by {
+    if gives_total(groups, formula, selection) {
+      formula_counts_parts(groups, formula, parts, selection)
+      drift_of_combination(groups.all, amounts, formula.weights, groups.all.size)
+      prove range_list(0, formula.weights.size).sum(
+        release => formula.weights[release] * drift(groups.all, amounts, release, groups.all.size)
+      ) == 0
+      drift_of_parts(groups.all, amounts, formula, parts, groups.all.size)
+      weighting_agrees(parts, amounts)
+    }
+  }
+}
+
+proof fn formula_counts_parts(
+  groups: Groups,
+  formula: Formula,
+  parts: [Int],
+  selection: Selection,
+) {
+  require gives_total(groups, formula, selection), groups.are_parts_of(parts, selection)
+  claim every at, group in groups.all {
+    weighted_by_release(group.releases, formula.weights) == formula.divisor * parts.count_of(at)
+  }
+
+  prove every at in 0..groups.all.size { groups.group_of.has(at) }
+  prove every record, at in groups.group_of {
+    share(groups, formula.weights, record)
+      == weighted_by_release(groups.all[at].releases, formula.weights)
+  }
+}
+
+proof fn drift_of_parts(groups: [Group], amounts: [Int], formula: Formula, parts: [Int], end: Int) {
+  require 0 <= end <= groups.size, amounts.size == groups.size
+  require every at, group in groups {
+    weighted_by_release(group.releases, formula.weights) == formula.divisor * parts.count_of(at)
+  }
+
+  claim range_list(0, end)
+      .sum(at => amounts[at] * weighted_by_release(groups[at].releases, formula.weights))
+    == formula.divisor * range_list(0, end).sum(at => amounts[at] * parts.count_of(at))
+  decreases end
+
+  if end > 0 { drift_of_parts(groups, amounts, formula, parts, end - 1) }
 }
 
 pub proof fn same_sums_reveal_alike(a: Groups, b: Groups) {

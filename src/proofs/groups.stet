@@ -50,6 +50,17 @@ proof fn sum_splits_no_group(groups: Groups, release: Size, selection: Selection
   }
 }
 
+proof fn part_splits_group(groups: Groups, selection: Selection, at: Size) {
+  require at < groups.all.size, selection.record_count == groups.group_of.size
+  claim if 0 < members(groups.group_of, selection.records, at) < groups.all[at].size {
+    groups.is_split_by(selection)
+  }
+
+  if every record, group in groups.group_of { group != at or selection.records.has(record) } {
+    members_fill(groups.group_of, selection.records, at, groups.group_of.size)
+  }
+}
+
 // If all of a group's records before `end` are selected, then all of them are counted.
 proof fn members_fill(group_of: [Size], records: [Size], group: Size, end: Int) {
   require 0 <= end <= group_of.size, is_rising(records), every record in records { record < end }
