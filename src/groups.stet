@@ -48,6 +48,17 @@ pub spec fn Groups.follows(self, earlier: Groups, selection: Selection) -> Bool 
     }
 }
 
+// Whether these are the equations of `earlier`, followed by any number of others.
+pub spec fn Groups.starts_with(self, earlier: Groups) -> Bool {
+  @group_of.size == earlier.group_of.size
+    and @release_count >= earlier.release_count
+    and every release in 0..earlier.release_count {
+      every record in 0..@group_of.size {
+        @coefficient(release, record) == earlier.coefficient(release, record)
+      }
+    }
+}
+
 // Whether these groups have each selected record once, and no other record.
 pub spec fn Groups.are_parts_of(self, parts: [Int], selection: Selection) -> Bool {
   (every group in parts { 0 <= group < @all.size }) and every record, group in @group_of {

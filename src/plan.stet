@@ -1,5 +1,7 @@
 // Decides which of a table's lines to show. It's never given an amount, and releases nothing.
+import ./evidence { reveals_a_record, reveals_total }
 import ./gate { Gate }
+import ./groups { Groups }
 import ./selection { Selection }
 import ./tables { Line }
 
@@ -10,11 +12,79 @@ pub data Plan {
   gate: Gate,            // The gate to use once those have been recorded.
 }
 
+// Whether `later` gives the total of a small line that `start` doesn't.
+pub spec fn exposes_small_line(start: Groups, later: Groups, lines: [Line], least: Int) -> Bool {
+  any line in lines {
+    line.selection.records.size < least
+      and reveals_total(later, line.selection)
+      and not reveals_total(start, line.selection)
+  }
+}
+
+// Whether this sum would have revealed a record or a small line, at some point from `start` to
+// `end`.
+spec fn was_harmful(sum: Selection, start: Groups, end: Groups, lines: [Line], least: Int) -> Bool {
+  any then: Groups {
+    then.starts_with(start) and end.starts_with(then) and any next: Groups {
+      next.follows(then, sum)
+        and (reveals_a_record(next) or exposes_small_line(start, next, lines, least))
+    }
+  }
+}
+
+// Whether the plan's gate has the equations of `start`, and then just those of its releases.
+pub spec fn Plan.adds_to(self, start: Groups, lines: [Line]) -> Bool {
+  @gate.groups.starts_with(start)
+    and @gate.groups.release_count == start.release_count + @releases.size
+    and every earlier, at in @releases {
+      at < lines.size and @gate.groups.is_sum_of(start.release_count + earlier, lines[at].selection)
+    }
+}
+
 // A line with fewer than `least` records is small.
 pub fn Plan.new(gate: Gate, lines: [Line], least: Int) -> Plan uses nothing {
+  claim result.is_shown.size == lines.size and result.adds_to(gate.groups, lines)
+
+  // Its releases, with all the earlier ones, give away no record and no more small lines.
+  claim result.releases.is_empty() or not reveals_a_record(result.gate.groups)
+  claim not exposes_small_line(gate.groups, result.gate.groups, lines, least)
+
+  // It only releases lines that it shows. Those aren't small, and are all in the history by the
+  // end.
+  claim every at in result.releases { result.is_shown[at] }
+  claim every at, line in lines {
+    if result.is_shown[at] {
+      line.selection.records.size >= least and result.gate.groups.has_sum_of(line.selection)
+    }
+  }
+
+  // A line is withheld only if it's small, is one record, or would have given something away.
+  claim every at, line in lines {
+    result.is_shown[at]
+      or line.selection.records.size < max(least, 2)
+      or was_harmful(line.selection, gate.groups, result.gate.groups, lines, least)
+  }
+
   secrets = find_secrets(gate, lines, least)
   var plan = Plan { is_shown: List.filled(lines.size, false), releases: [], gate }
-  for at in deciding_order(lines) {
+  order = deciding_order(lines)
+  for done, at in order {
+    invariant plan.is_shown.size == lines.size and plan.adds_to(gate.groups, lines)
+    invariant plan.releases.is_empty() or not reveals_a_record(plan.gate.groups)
+    invariant not exposes_small_line(gate.groups, plan.gate.groups, lines, least)
+    invariant every released in plan.releases { plan.is_shown[released] }
+    invariant every each, line in lines {
+      if plan.is_shown[each] {
+        line.selection.records.size >= least and plan.gate.groups.has_sum_of(line.selection)
+      }
+    }
+
+    invariant every each in order[..done] {
+      plan.is_shown[each]
+        or lines[each].selection.records.size < max(least, 2)
+        or was_harmful(lines[each].selection, gate.groups, plan.gate.groups, lines, least)
+    }
+
     selection = lines[at].selection
 
     // The gate would refuse a lone record too, but a table may have millions of those.
@@ -38,6 +108,18 @@ pub fn Plan.new(gate: Gate, lines: [Line], least: Int) -> Plan uses nothing {
 
 // Returns the records of each small line whose total can't be worked out yet.
 fn find_secrets(gate: Gate, lines: [Line], least: Int) -> List<Selection> {
+  claim every secret in result {
+    secret.records.size < least
+      and not reveals_total(gate.groups, secret)
+      and any line in lines { line.selection == secret }
+  }
+
+  claim every line in lines {
+    line.selection.records.size >= least
+      or reveals_total(gate.groups, line.selection)
+      or result.has(line.selection)
+  }
+
   small = lines.filter(line => line.selection.records.size < least).map(line => line.selection)
   are_revealed = gate.reveals_totals(small)
   var secrets = List<Selection>()
@@ -50,6 +132,9 @@ fn find_secrets(gate: Gate, lines: [Line], least: Int) -> List<Selection> {
 
 // The widest margins come first, then the most records, and then the printed order.
 fn deciding_order(lines: [Line]) -> List<Size> {
+  claim every at in result { at < lines.size }
+  claim every at in 0..lines.size { result.has(at) }
+
   List
     .filled_by(lines.size, at => Size(at))
     .sorted_by(
