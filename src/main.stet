@@ -143,6 +143,13 @@ fn reply_to(edit opened: Store, line: [u8]) -> Text {
 }
 
 fn print_table(folder: Path, columns: Columns, options: TableOptions) -> Outcome {
+  // A preview adds up no amount, and adds nothing to the log.
+  claim if options.preview { Amounts.total never called and Journal.append never called }
+
+  // Otherwise nothing is printed until the whole table has been released.
+  claim before io.write_stdout(_) { options.preview or Store.publish returned _ }
+  claim never uses Stdout except [io.write_stdout]
+
   // No line has that many records, so any larger number means the same.
   least = options.least.to_int() else Int.max_value()
 

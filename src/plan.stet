@@ -141,3 +141,25 @@ fn deciding_order(lines: [Line]) -> List<Size> {
       at => (-lines[at].values.count(value => value is none), -lines[at].selection.records.size)
     )
 }
+
+// So it's safe to stop after any of a plan's releases.
+pub proof fn fewer_sums_are_safer(
+  start: Groups,
+  fewer: Groups,
+  more: Groups,
+  lines: [Line],
+  least: Int,
+) {
+  require more.starts_with(fewer)
+  claim if reveals_a_record(fewer) { reveals_a_record(more) }
+  claim if exposes_small_line(start, fewer, lines, least) {
+    exposes_small_line(start, more, lines, least)
+  }
+
+  evidence.record_stays_revealed(fewer, more)
+  prove every line in lines {
+    if reveals_total(fewer, line.selection) { reveals_total(more, line.selection) }
+  } by {
+    evidence.total_stays_revealed(fewer, more, line.selection)
+  }
+}

@@ -9,8 +9,8 @@ import ./elimination { Basis }
 import ./evidence { reveals_a_record }
 import ./gate { Gate }
 import ./groups { Groups }
-import ./journal { Damaged, Journal, Mark }
-import ./plan { Plan }
+import ./journal { Damaged, Journal, Mark, Turn }
+import ./plan { Plan, exposes_small_line }
 import ./query
 import ./returns { Returns }
 import ./sealed
@@ -150,6 +150,20 @@ fn replay(edit gate: Gate, entry: [u8]) {
   gate.recall(selection)
 }
 
+// Waits for this run's turn, and brings the gate up to date with what other runs have released.
+fn Store.take_turn(edit self) -> Turn {
+  claim (old @journal.entries).is_prefix_of(@journal.entries) and @returns == old @returns
+  claim @journal.folder == old @journal.folder
+  claim Journal.take_turn.calls.size <= 1
+  claim if succeeds {
+    Journal.take_turn returned _ and journal.has_read_head(@journal.folder, @journal.end)
+  }
+
+  turn = @journal.take_turn((entry, _) => replay(edit @gate, entry))
+  @gate.catch_up()
+  turn
+}
+
 // Returns the total of the records that a query selects, or refuses to.
 pub fn Store.ask(edit self, text: Str) -> Answer {
   // The gate only decides while this run has its turn, and so has read every earlier release.
@@ -206,8 +220,7 @@ pub fn Store.ask(edit self, text: Str) -> Answer {
   }
 
   selection = query.select(text, @returns.attributes)
-  var turn = @journal.take_turn((entry, _) => replay(edit @gate, entry))
-  @gate.catch_up()
+  var turn = @take_turn()
   match @gate.decide(selection) {
     :refused(_) => {
       @journal.end_turn(turn)
@@ -230,19 +243,82 @@ pub fn Store.lay_out(self, layout: tables.Layout) -> Table {
 
 // Releases a table's lines in one turn. Returns each one's total, or none if it's withheld.
 pub fn Store.publish(edit self, wanted: Table, least: Int) -> List<Total?> {
-  var turn = @journal.take_turn((entry, _) => replay(edit @gate, entry))
-  @gate.catch_up()
-  Plan { is_shown, releases, gate } = Plan.new(@gate, wanted.lines, least)
-  for at in releases {
+  // The lines are decided and recorded in one turn, so nobody else's query comes between them.
+  claim Journal.take_turn.calls.size <= 1 and Plan.new.calls.size <= 1
+  claim before Plan.new(_, _, _) {
+    Journal.take_turn returned _ and Journal.end_turn never called
+  }
+
+  claim before Journal.append(log, _, _) {
+    Journal.end_turn never called
+      and (journal.has_read_head(log.folder, log.end)
+        or journal.has_saved_head(log.folder, log.end))
+  }
+
+  claim before Journal.confirm(log, _) { journal.has_read_head(log.folder, log.end) }
+
+  // What's recorded is a line that the plan releases.
+  claim before Journal.append(_, _, entry) {
+    any Plan.new(_, _, _) returned planned {
+      any at, line in wanted.lines {
+        planned.releases.has(at)
+          and selection_in(entry, line.selection.record_count) == line.selection
+      }
+    }
+  }
+
+  // No release is forgotten and no return changes, even if this fails.
+  claim (old @journal.entries).is_prefix_of(@journal.entries) and @returns == old @returns
+
+  // Even if it stops partway, it has given away no record and no more small lines.
+  claim if Journal.append called { not reveals_a_record(@gate.groups) }
+  claim every Plan.new(start, _, _) returned _ {
+    not exposes_small_line(start.groups, @gate.groups, wanted.lines, least)
+  }
+
+  // It shows the lines that the plan does. Each has its exact total, and its sum is in the history.
+  claim if succeeds {
+    any Plan.new(_, lines, chosen) returned planned {
+      lines == wanted.lines
+        and chosen == least
+        and planned.is_shown == result.map(total => total is not none)
+    }
+  }
+
+  claim if succeeds {
+    every at, line in wanted.lines {
+      if result[at] is some(total) {
+        total == @returns.amounts.total(line.selection) and @gate.groups.has_sum_of(line.selection)
+      }
+    }
+  }
+
+  // It only returns once the head that's on disk covers all of that history.
+  claim if succeeds { journal.has_saved_head(@journal.folder, @journal.end) }
+
+  var turn = @take_turn()
+  spec start = @gate.groups
+  planned = Plan.new(@gate, wanted.lines, least)
+  for done, at in planned.releases {
+    invariant are_sums_of(@gate.groups, @journal.entries)
+    invariant @gate.groups.release_count == start.release_count + done
+    invariant planned.gate.groups.starts_with(@gate.groups)
+    invariant if done == 0 {
+      journal.has_read_head(@journal.folder, @journal.end)
+    } else {
+      journal.has_saved_head(@journal.folder, @journal.end)
+    }
+
+    proof plan.fewer_sums_are_safer(start, @gate.groups, planned.gate.groups, wanted.lines, least)
     line = wanted.lines[at]
     @journal.append(edit turn, encode_release(wanted.layout.query_for(line), line.selection))
     @gate.recall(line.selection)
   }
 
-  if releases.is_empty() { @journal.confirm(turn) }
-  @gate = gate
+  if planned.releases.is_empty() { @journal.confirm(turn) }
+  @gate = take planned.gate
   @journal.end_turn(turn)
-  List.filled_by(wanted.lines.size, at => if is_shown[at] {
+  List.filled_by(wanted.lines.size, at => if planned.is_shown[at] {
     @returns.amounts.total(wanted.lines[at].selection)
   } else {
     none
@@ -251,8 +327,14 @@ pub fn Store.publish(edit self, wanted: Table, least: Int) -> List<Total?> {
 
 // Returns whether `publish` would now show each of a table's lines.
 pub fn Store.preview(edit self, wanted: Table, least: Int) -> List<Bool> {
-  turn = @journal.take_turn((entry, _) => replay(edit @gate, entry))
+  // It makes the plan that `publish` does, from the history that it read in its turn.
+  claim if succeeds {
+    journal.has_read_head(@journal.folder, @journal.end)
+      and Journal.take_turn returned _
+      and result == Plan.new(@gate, wanted.lines, least).is_shown
+  }
+
+  turn = @take_turn()
   @journal.end_turn(turn)
-  @gate.catch_up()
   Plan.new(@gate, wanted.lines, least).is_shown
 }

@@ -260,3 +260,61 @@ pub proof fn same_sums_reveal_alike(a: Groups, b: Groups) {
     }
   }
 }
+
+// The same weights, with 0 for each later release.
+spec fn padded(weights: [Int], size: Int) -> [Int] {
+  range_list(0, size).map(release => weights.get(release) else 0)
+}
+
+proof fn padding_keeps_share(fewer: Groups, more: Groups, weights: [Int], record: Int, end: Int) {
+  require more.starts_with(fewer), weights.size == fewer.release_count
+  require 0 <= record < fewer.group_of.size, 0 <= end <= more.release_count
+  claim range_list(0, end).sum(
+    release => padded(weights, more.release_count)[release] * more.coefficient(release, record)
+  )
+    == range_list(0, min(end, weights.size))
+      .sum(release => weights[release] * fewer.coefficient(release, record))
+  decreases end
+
+  if end > 0 { padding_keeps_share(fewer, more, weights, record, end - 1) }
+}
+
+proof fn padding_keeps_shares(fewer: Groups, more: Groups, weights: [Int]) {
+  require more.starts_with(fewer), weights.size == fewer.release_count
+  claim every record in 0..fewer.group_of.size {
+    share(more, padded(weights, more.release_count), record) == share(fewer, weights, record)
+  } by {
+    padding_keeps_share(fewer, more, weights, record, more.release_count)
+  }
+}
+
+pub proof fn record_stays_revealed(fewer: Groups, more: Groups) {
+  require more.starts_with(fewer)
+  claim if reveals_a_record(fewer) { reveals_a_record(more) }
+
+  prove every combination: Combination {
+    every record in 0..fewer.group_of.size {
+      if isolates(fewer, combination.weights, record) { reveals_a_record(more) }
+    }
+  } by {
+    padding_keeps_shares(fewer, more, combination.weights)
+    spec longer = Combination { weights: padded(combination.weights, more.release_count) }
+    prove isolates(more, longer.weights, record)
+  }
+}
+
+pub proof fn total_stays_revealed(fewer: Groups, more: Groups, selection: Selection) {
+  require more.starts_with(fewer)
+  claim if reveals_total(fewer, selection) { reveals_total(more, selection) }
+
+  prove every formula: Formula {
+    if gives_total(fewer, formula, selection) { reveals_total(more, selection) }
+  } by {
+    padding_keeps_shares(fewer, more, formula.weights)
+    prove gives_total(
+      more,
+      Formula { ..formula, weights: padded(formula.weights, more.release_count) },
+      selection,
+    )
+  }
+}
