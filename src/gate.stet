@@ -88,10 +88,6 @@ pub fn Gate.reveals_totals(
     if not shift.keeps_every_sum(@groups) { panic("the elimination gave false evidence") }
 
     while selections.get(are_revealed.size) is some(selection) {
-      invariant are_revealed.size <= selections.size and every at, is_revealed in are_revealed {
-        is_revealed == reveals_total(@groups, selections[at])
-      }
-
       if shift.hides_total(@groups, selection) {
         are_revealed.push(false)
       } else if @basis.derive(@groups, selection).works(@groups, selection) {

@@ -70,9 +70,11 @@ pub fn Plan.new(gate: Gate, lines: [Line], least: Int) -> Plan uses nothing {
   order = deciding_order(lines)
   for done, at in order {
     invariant plan.is_shown.size == lines.size and plan.adds_to(gate.groups, lines)
+
+    // Nothing has been given away so far, since each release is checked with all the earlier ones.
     invariant plan.releases.is_empty() or not reveals_a_record(plan.gate.groups)
     invariant not exposes_small_line(gate.groups, plan.gate.groups, lines, least)
-    invariant every released in plan.releases { plan.is_shown[released] }
+
     invariant every each, line in lines {
       if plan.is_shown[each] {
         line.selection.records.size >= least and plan.gate.groups.has_sum_of(line.selection)

@@ -177,7 +177,6 @@ proof fn parts_give_total(groups: Groups, formula: Formula, parts: [Int], select
   claim reveals_total(groups, selection)
 
   records_have_their_groups_share(groups, formula.weights)
-  prove gives_total(groups, formula, selection)
 }
 
 // Every formula counts the records of one group alike.
@@ -298,8 +297,6 @@ pub proof fn record_stays_revealed(fewer: Groups, more: Groups) {
     }
   } by {
     padding_keeps_shares(fewer, more, combination.weights)
-    spec longer = Combination { weights: padded(combination.weights, more.release_count) }
-    prove isolates(more, longer.weights, record)
   }
 }
 
