@@ -293,6 +293,13 @@ pub fn Store.publish(edit self, wanted: Table, least: Int) -> List<Total?> {
     }
   }
 
+  // Amounts are only added up for sums that the plan has passed, once the writing is over.
+  claim before Amounts.total(_, summed) {
+    Journal.end_turn called
+      and (Journal.append returned _ or Journal.confirm returned _)
+      and any Plan.new(_, _, _) returned planned { planned.gate.groups.has_sum_of(summed) }
+  }
+
   // It only returns once the head that's on disk covers all of that history.
   claim if succeeds { journal.has_saved_head(@journal.folder, @journal.end) }
 
