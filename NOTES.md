@@ -43,6 +43,7 @@ None.
   Parentheses and `not` nest about 200 deep.
 - A table's lines are decided in one turn: those with the most `(all)` first, then those with the
   most records, and then in the printed order. The history lists them in that order.
+- `history` doesn't wait for a table, so it may list just the lines that have been recorded so far.
 - A small line is withheld even if its total was released earlier. One that could be worked out
   before the table began causes no others to be withheld.
 - A table prints names and values exactly as they're stored, even with control characters. Only CR

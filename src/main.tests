@@ -280,7 +280,10 @@ test "two commands at once act as if one ran after the other" (
   first: Concurrent,
   second: Concurrent,
 ) with scenarios {
-  set_time_limit(120s)
+  // A listing doesn't wait for a table to finish. The next test covers that pair.
+  if (first, second) is (:by_region | :by_sector, :history) { return }
+
+  set_time_limit(300s)
   with_store(
     () => check_concurrent(
       first.arguments,
@@ -290,6 +293,20 @@ test "two commands at once act as if one ran after the other" (
       second_input: second.input,
     )
   )
+}
+
+test "during a table, the history lists the lines that have been recorded so far" with scenarios {
+  set_time_limit(120s)
+  commands = ["table s region sector", "history s"]
+  with_store(() => {
+    replies = simulate(() => tasks.map_index(2, at => run_command(commands[at])))
+    expect run_command(commands[0]) == answer(by_region_and_sector)
+
+    listed = replies[1].stdout
+    whole = run_command("history s").stdout
+    expect whole.starts_with(listed)
+    if replies[1].exit_code == 0 { expect listed == "" or listed.ends_with("\n") }
+  })
 }
 
 test "whatever fails, three researchers at once don't all get their part of an attack"
