@@ -32,8 +32,8 @@ The south's two mines are refused because subtracting them would leave the one i
   `in (a, b)` compare text exactly, and `<`, `<=`, `>` and `>=` compare whole numbers. Put double
   quotes around a name or a value that has spaces or symbols, as in `firm != "Ivy Salt"`.
 - `batch` prints one line for each line that it reads: a total, `refused` or `invalid query: …`.
-- The exit code is 0 for success, 1 if `sum` is refused, 2 for a mistake in a query, the CSV or the
-  command line, and 3 if the store or the output failed.
+- The exit code is 0 for success, 1 if `sum` is refused, 2 for a mistake in a query, a table, the
+  CSV or the command line, and 3 if the store or the output failed.
 
 Several commands may use a store at once. Its files hold the amounts unencrypted, and only their
 owner can read them, so give researchers the answers and not the folder.
@@ -41,11 +41,41 @@ owner can read them, so give researchers the answers and not the folder.
 **Never restore a store from a backup.** It would forget every release since the backup was made,
 and could then be made to reveal a record. The program can't tell that this has happened.
 
+## Publishing a table
+`table STORE COLUMN... [--where QUERY] [--least N] [--preview]` releases a whole table, by one to
+three public columns, and prints it as CSV.
+
+    $ tmp/totals init tmp/press examples/returns.csv --amount turnover
+    stored 12 records
+    public columns: firm, region, sector, staff
+    $ tmp/totals table tmp/press region --least 4
+    region,records,total
+    north,5,52623051.25
+    south,4,withheld
+    west,3,withheld
+    (all),12,163064901.55
+
+The west has fewer than four records. The south is withheld too, or subtracting would give the west.
+
+- There's a line for each combination of values among the records that `--where` selects, or among
+  all of them, and for every margin. `(all)` marks a margin, so no record there may have that value.
+- Margins are decided first, and then larger lines before smaller ones, with nobody else's query
+  between them. A line that `sum` would refuse is withheld, and the exit code is still 0.
+- A line with fewer than `--least` records is small, and is always withheld. So is any line that
+  would let a small one be worked out, unless that was possible before the table began.
+  **This protects only this table's lines, and only from this table.** A later query or table may
+  still release one, as `sum tmp/press 'region = west'` would here.
+- `--preview` releases nothing, and prints the same table with `shown` in place of each total.
+- Nothing is printed until every release is on disk. A crash may leave some lines released, and
+  asking again gives the same table if nothing else was released meanwhile.
+
 ## How it works
 Each released sum is an equation. Records that all releases have treated alike share a group
 (src/groups.stet), and elimination in integers of any size (src/elimination.stet) then finds one of
 two things: a combination of the sums that isolates a record, or a way to change every lone record's
 amount that no sum would notice. The gate checks that evidence (src/evidence.stet) before it decides.
+A table (src/tables.stet) is first decided on a copy of the gate (src/plan.stet), with the same two
+kinds of evidence for each small line's total. A preview stops there.
 
 | The store's file | Holds |
 |-|-|
@@ -66,12 +96,20 @@ Each query goes through every group's releases, so it slows as the history grows
 the worst. Its numbers grow long, so a query's time and the checkpoint's size grow at least with the
 cube of the number of releases.
 
+On a million records, a table of 800 lines takes 1 to 3 s, or up to 6 s if hundreds of them are
+small. It slows with the history as a batch does: after one such table, a second by three other
+columns takes about 40 s either way. Other queries wait for a table to finish.
+
 ## What's proved, and what's tested
 **Checked on every query, by checks that are proved right.** The elimination itself is only tested.
 If its evidence failed a check, the program would stop with no answer.
 - A new sum is released only if no linear combination of it and the sums in the log gives one
   record's amount. A repeat isn't checked again.
 - It's refused only if some combination does.
+- A table's releases, with all the earlier ones, give no record's amount, and no small line's total
+  that the earlier ones didn't. That holds even if it fails partway.
+- A table withholds a line only if it's small or is one record, or if releasing it would have given
+  away a record or such a total.
 
 **Proved.**
 - The gate has one equation for each release that its run has read or written, from one query to the
@@ -89,6 +127,11 @@ If its evidence failed a check, the program would stop with no answer.
   release has been saved. The sum is exact, and can't overflow.
 - `sum` prints no total but the store's answer to its query, and a batch's reply to a valid line is
   the store's answer to that line.
+- A table is decided and recorded in one turn, by code that's given no amounts. It shows no small
+  line's total. Each total is the exact sum of its line's records, and nothing is printed until a
+  head that covers all of them has been saved.
+- A preview adds nothing up, and nothing to the log. It decides by the same function as the real
+  table, from the history that it read in its turn.
 - No public column has the confidential one's name.
 - No command writes a file except to make a store, through the journal, or to save the checkpoint.
   A store is made only by a call that won't replace a folder.
@@ -96,12 +139,15 @@ If its evidence failed a check, the program would stop with no answer.
 Each proof is about one run, and trusts that locks, syncs and renames do what they promise.
 
 **Only tested.**
-- That no release is lost from one run to the next. The tests put `sum` and `batch` through kills,
-  power cuts, failing disks and races, and give stores an older copy of each file.
+- That no release is lost from one run to the next. The tests put `sum`, `batch` and `table` through
+  kills, power cuts, failing disks and races, and give stores an older copy of each file.
 - That the checksums notice damage, that a sound log passes them, and that an older head is moved
   past every whole entry.
 - That messages, exit codes and the history say nothing about the amounts. The tests compare stores
   that differ only in those. Nothing checks whether the time that an answer takes depends on them.
 - Reading CSV and keeping its amounts out of the public columns, finding the records that a query
   selects, writing a total in digits, and printing a batch's replies in order.
+- Finding a table's lines and their records, the order in which they're decided, their queries in
+  the history, and printing them as CSV.
+- That a preview prints what the real table then does, and that asking again gives the same table.
 - The whole program, against two plain models, and on a million records.
