@@ -1,7 +1,12 @@
 # Notes
 
 ## Open questions
-None.
+- Is `withheld` what the office wants in a footer whose total would break rule 1 or 7? `--rest` was
+  asked for with a total every time. But the footer and the shown cells add up to the grand total,
+  so it would give away one that's withheld. For now such a footer has its count and `withheld`, in
+  a preview too, and the exit code is 0.
+- May a footer show its total when its records are exactly those of a small line that could be worked
+  out already? Rule 7 says no, so it's withheld, as that line is, even if subtracting would give it.
 
 ## Rules that must always hold
 1. Nobody can work out one record's amount by adding, subtracting and scaling the released totals.
@@ -18,6 +23,10 @@ None.
    would at that moment.
 9. Asking for a table again, after a crash or a success, gives the same table if nothing else was
    released meanwhile.
+10. A total in a footer is the exact sum of the records in the withheld cells, each counted once.
+11. A table has the same lines, and leaves the same history, with its footer as without it.
+12. Rules 1, 3, 7, 8 and 9 cover the footer too. It isn't recorded, so its total is shown only if the
+    table's shown lines give it. It's withheld only if showing it would break rule 1 or 7.
 
 ## Other rules
 - A near miss isn't a disclosure. A total of two firms is released, though either could subtract its
@@ -46,6 +55,8 @@ None.
 - `history` doesn't wait for a table, so it may list just the lines that have been recorded so far.
 - A small line is withheld even if its total was released earlier. One that could be worked out
   before the table began causes no others to be withheld.
+- A footer isn't a line, so it may show the total of fewer than `--least` records, such as two cells
+  of one record each.
 - A table prints names and values exactly as they're stored, even with control characters. Only CR
   and LF count as line breaks.
 - A refusal doesn't change a batch's exit code. A batch goes on after an invalid or blank line, and
