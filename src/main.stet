@@ -4,12 +4,13 @@ import cli
 import io
 import printf
 import system
-import ./amounts { Amounts }
+import ./amounts { Amounts, Total }
+import ./footer { Footer }
 import ./journal { Damaged, Journal }
 import ./query { InvalidQuery }
 import ./returns { Returns }
 import ./store { Store }
-import ./tables { InvalidTable, Layout }
+import ./tables { InvalidTable, Layout, Table }
 
 // No command can add up amounts without going through the gate and the journal.
 claim never uses Amounts.total except [Store.ask, Store.publish]
@@ -47,6 +48,7 @@ data TableOptions {
   filter: Text?,                       // cover only the records that this query selects
   least: Least = Integer.from_int(1),  // withhold and protect lines with fewer records than this
   preview: Bool,                       // release nothing, and only say which totals would be shown
+  rest: Bool,                          // add a footer with the withheld cells' count and total
 }
 
 Command is cli.Cli
@@ -154,17 +156,43 @@ fn print_table(folder: Path, columns: Columns, options: TableOptions) -> Outcome
   least = options.least.to_int() else Int.max_value()
 
   var opened = Store.open(folder)
-  wanted = opened.lay_out(Layout { columns, filter: options.filter })
-  totals: List<Text?> = if options.preview {
-    opened.preview(wanted, least).map(is_shown => if is_shown { "shown" } else { none })
+  wanted = opened.lay_out(Layout { columns, filter: options.filter, has_footer: options.rest })
+  text = if options.preview {
+    preview_csv(wanted, opened.preview(wanted, least), least)
   } else {
-    opened.publish(wanted, least).map(total => total.map(shown => "{shown}"))
+    published_csv(wanted, opened.publish(wanted, least), least)
   }
 
-  io.write_stdout(wanted.csv(totals))
+  io.write_stdout(text)
   close(opened)
   :done
 }
+
+fn preview_csv(wanted: Table, is_shown: [Bool], least: Int) -> Text {
+  var text = wanted.csv(is_shown.map(preview_field))
+  if wanted.layout.has_footer {
+    rest = Footer.new(wanted.lines, is_shown, least)
+    text.add(wanted.footer_csv(rest.record_count, preview_field(rest.is_shown)))
+  }
+
+  text
+}
+
+fn preview_field(is_shown: Bool) -> Text? {
+  if is_shown { "shown" } else { none }
+}
+
+fn published_csv(wanted: Table, totals: [Total?], least: Int) -> Text {
+  var text = wanted.csv(totals.map(total_field))
+  if wanted.layout.has_footer {
+    rest = Footer.new(wanted.lines, totals.map(total => total is not none), least)
+    text.add(wanted.footer_csv(rest.record_count, total_field(rest.total(wanted.lines, totals))))
+  }
+
+  text
+}
+
+fn total_field(total: Total?) -> Text? { total.map(shown => "{shown}") }
 
 fn history(folder: Path) -> Outcome {
   var lines = List<Text>()

@@ -4,7 +4,7 @@ import ./returns { Attributes, Column }
 import ./selection { Selection }
 
 // The table that was asked for. It covers the records that the query `filter` selects, or all.
-pub data Layout { columns: List<Text>, filter: Text? = none }
+pub data Layout { columns: List<Text>, filter: Text? = none, has_footer: Bool = false }
 
 // `lines` are in the printed order.
 pub data Table { layout: Layout, lines: List<Line> }
@@ -15,6 +15,9 @@ pub data Line { values: List<Text?>, selection: Selection }
 pub data InvalidTable { message: LogLine }
 
 const margin = "(all)"
+const rest = "(rest)"
+
+pub fn Line.is_cell(self) -> Bool { @values.all(value => value is not none) }
 
 pub fn Table.new(layout: Layout, attributes: Attributes) -> Table {
   var columns = List<read Column>()
@@ -30,9 +33,20 @@ pub fn Table.new(layout: Layout, attributes: Attributes) -> Table {
     fail InvalidTable { message: "the query selects no records" }
   }
 
+  if layout.has_footer {
+    for column in columns { reject_footer_mark(column, covered) }
+  }
+
   var lines: List<Line> = [Line { values: [], selection: covered }]
   for column in columns { lines = break_down(lines, column) }
   Table { layout, lines }
+}
+
+fn reject_footer_mark(column: Column, covered: Selection) {
+  code = column.values.find(rest) else return
+  if covered.records.any(record => column.codes[record] == code) {
+    fail InvalidTable { message: "a record's {column.name} is (rest)" }
+  }
 }
 
 // Replaces each line by one for each value that its records have in this column, and their margin.
@@ -78,6 +92,12 @@ pub fn Table.csv(self, totals: [Text?]) -> Text {
   }
 
   text
+}
+
+// `total` is what to print for the footer's total, or none if that's withheld.
+pub fn Table.footer_csv(self, record_count: Int, total: Text?) -> Text {
+  values = List<Text>.filled(@layout.columns.size, rest)
+  csv_row(values + ["{record_count}", total else "withheld"])
 }
 
 const needs_quotes = ascii_set(",\"\r\n")

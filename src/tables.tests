@@ -82,6 +82,15 @@ test "a value of (all) is a mistake only if the table covers it" {
   expect table_of(["firm"], "region = north").lines.size == 4
 }
 
+test "a value of (rest) is a mistake only if a table with a footer covers it" {
+  attributes = Returns.from_csv("a,b,sales\nx,p,1\ny,(rest),2\n", "sales").attributes
+  layout = Layout { columns: ["a", "b"], has_footer: true }
+  expect Table.new(layout, attributes) fails InvalidTable { .. }
+  expect Table.new(Layout { ..layout, has_footer: false }, attributes).lines.size == 7
+  expect Table.new(Layout { ..layout, filter: "a = x" }, attributes).lines.size == 4
+  expect Table.new(Layout { ..layout, columns: ["a"] }, attributes).lines.size == 3
+}
+
 type Pick = Int where 0 <= it < 3
 
 test "each line has the records that its query selects, and each record is in all of its lines" (

@@ -36,3 +36,6 @@ if ls -ld office office/* | grep -v '^....------'; then exit 1; fi
 
 expect_exit 0 "$PROGRAM" --help
 expect_text out usage
+
+expect_exit 0 "$PROGRAM" table --help
+expect_text out --rest
