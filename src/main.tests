@@ -590,7 +590,7 @@ type Step =
   | sum(Request)
   | batch(Request, Request, Request)
   | sum_on_full_disk(Request)
-  | table(Request, least: SmallCount, is_preview: Bool)
+  | table(Request, least: SmallCount, is_preview: Bool, has_footer: Bool)
 
 type SmallCount = Int where 0 <= it <= 6
 
@@ -626,8 +626,9 @@ fn transcript(
           replies.push(ask(request.query()))
           set_disk_fault(:ok)
         }
-        :table(request, least, is_preview) => {
-          options = "--where '{request.query()}' --least {least}"
+        :table(request, least, is_preview, has_footer) => {
+          var options = "--where '{request.query()}' --least {least}"
+          if has_footer { options.add(" --rest") }
           reply = run_command("table s half {options} {if is_preview { "--preview" } else { "" }}")
           replies.push(if is_preview { reply } else { as_preview(reply) })
         }
@@ -675,9 +676,12 @@ test "zeros, ties, one dominant firm and huge amounts show only in the totals" w
     :sum(:mistake(:by_amount)),
     :batch(everyone, three, pair),
     :batch(:mistake(:by_exact_amount), :records([false; 5]), everyone),
-    :table(everyone, 3, true),
-    :table(everyone, 3, false),
-    :table(everyone, 1, false),
+    :table(everyone, 3, true, false),
+    :table(everyone, 3, true, true),
+    :table(everyone, 3, false, false),
+    :table(everyone, 3, false, true),
+    :table(everyone, 1, false, false),
+    :table(everyone, 1, false, true),
   ]
 
   shown = transcript(odd, steps, :returns, :changed)
@@ -832,7 +836,8 @@ test "whatever fails, a table is recorded before it's printed, and asking again 
   set_time_limit(120s)
   (least, whole) = each((1, margins), (3, copy margins[..1]))
   runs = each(1, 2)
-  command = "table s region sector --least {least}"
+  option = each("", "--rest")
+  command = "table s region sector --least {least} {option}"
   with_store(() => {
     preview = run_command("{command} --preview")
     replies = simulate(() => List.filled_by(runs, _ => run_command(command)))
@@ -1114,6 +1119,15 @@ fn footer_of(arguments: Str) -> Text {
   reply = run_command("table s {arguments} --rest")
   expect reply.exit_code == 0 and preview == as_preview(reply)
   reply.stdout.lines().last() else panic("a table has rows")
+}
+
+test "a footer's total is exact beyond 64 bits" with scenarios {
+  (most, least) = (Int.max_value(), Int.min_value())
+  with_tool(() => {
+    expect init_with([most, least, most, least, most]).exit_code == 0
+    expect footer_of("id --where 'half = 0'") == "(rest),3,276701161105643274.21"
+    expect footer_of("id --where 'half = 1'") == "(rest),2,-184467440737095516.16"
+  })
 }
 
 test "a footer's total is withheld if it would give away a record" with scenarios {

@@ -54,3 +54,10 @@ sed 's/,[0-9]*\.00$/,shown/' published | diff - preview
 test "$(grep withheld published | cut -d, -f1,2 | tr '\n' ' ')" = "10,10 10,40 33,10 33,40 "
 sed -E 's/^((10|33),(10|40),[0-9]+),.*/\1,withheld/' expected | diff - published
 test "$("$PROGRAM" history press | wc -l)" -eq 796
+
+# The footer adds up those four.
+"$PROGRAM" table press region sector --least 3 --rest > with_footer
+awk -F, '/^(10|33),(10|40),/ { count += $3; total += $4 }
+  END { printf "(rest),(rest),%d,%d.00\n", count, total }' expected > footer
+cat published footer | diff - with_footer
+test "$("$PROGRAM" history press | wc -l)" -eq 796

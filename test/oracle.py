@@ -73,6 +73,7 @@ def check(store, smallest, largest):
 
 
 ALL = "(all)"
+REST = "(rest)"
 
 
 def table_lines(records, covered, columns):
@@ -84,8 +85,23 @@ def table_lines(records, covered, columns):
     return sorted(lines.items(), key=lambda line: [(value == ALL, value) for value in line[0]])
 
 
-def check_tables(store, reasons):
-    """Asks one store for several tables, and counts the reasons for its decisions."""
+def footer_case(rows, rest, small, secrets):
+    """Says what showing the total of these records would do, after a table's releases."""
+    trial = with_sum(rows, rest)
+    if reveals_a_record(trial):
+        return "gives away a record"
+    if rest in small:
+        return "is a small line" if rest in secrets else "is a known small line"
+    if any(not any(remainder(trial, secret)) for secret in secrets):
+        return "gives away a small line"
+
+    # A footer isn't recorded, so later queries are only safe if it follows from the history.
+    assert not any(remainder(rows, rest))
+    return "harmless" if rest else "empty"
+
+
+def check_tables(store, counts, reasons, footers):
+    """Asks one store for tables of its first records, and counts the reasons for its decisions."""
     choices = {"a": ["x", "", "y"], "b": ["10", "9", "Z", "z"], "c": ["p", "p", "p", "q"]}
     records = [{name: random.choice(values) for name, values in choices.items()} for _ in range(RECORDS)]
     amounts = [random.randrange(-10**12, 10**12) for _ in range(RECORDS)]
@@ -96,10 +112,10 @@ def check_tables(store, reasons):
     run("init", store, "returns.csv", "--amount", "amount")
 
     rows, released, history = {}, [], []
-    for _ in range(4):
+    for turns in [([], ["--rest"], []), (["--rest"], [], ["--rest"])] * 2:
         columns = random.sample(list(choices), random.randint(1, 3))
         least = random.choice([1, 3, 4, 6, 12])
-        count = random.choice([RECORDS, RECORDS, RECORDS - 2, 30])
+        count = random.choice(counts)
         conditions = [f"(id < {count})"] if count < RECORDS else []
         arguments = ["table", store, *columns, "--least", str(least)]
         arguments += ["--where", f"id < {count}"] if conditions else []
@@ -128,9 +144,19 @@ def check_tables(store, reasons):
                     released.append(selected)
                     rows = trial
 
-        for options, shown in [(["--preview"], dict.fromkeys(totals, "shown")), ([], totals), ([], totals)]:
+        rest = set().union(*[selected for values, selected in lines if ALL not in values and values not in totals])
+        footer = (REST,) * len(columns)
+        case = footer_case(rows, rest, small, secrets)
+        footers[case] += 1
+        if case in ("harmless", "empty"):
+            totals[footer] = f"{sum(amounts[record] for record in rest)}.00"
+
+        # The first real table makes the releases, with or without its footer.
+        for options in [["--preview"], ["--preview", "--rest"], *turns]:
+            shown = dict.fromkeys(totals, "shown") if "--preview" in options else totals
+            printed = lines + [(footer, rest)] if "--rest" in options else lines
             expected = [[*columns, "records", "total"]]
-            expected += [[*values, str(len(selected)), shown.get(values, "withheld")] for values, selected in lines]
+            expected += [[*values, str(len(selected)), shown.get(values, "withheld")] for values, selected in printed]
             assert run(*arguments, *options).splitlines() == list(map(",".join, expected)), (arguments, options)
 
         assert run("history", store).splitlines() == history, arguments
@@ -141,7 +167,12 @@ check("pairs", 2, 2)
 check("sparse", 2, 5)
 check("dense", 24, 40)
 
-reasons = collections.Counter()
+reasons, footers = collections.Counter(), collections.Counter()
 for number in range(20):
-    check_tables(f"tables{number}", reasons)
+    check_tables(f"tables{number}", [RECORDS, RECORDS, RECORDS - 2, 30], reasons, footers)
 assert len(reasons) == 6 and min(reasons.values()) >= 20, reasons
+
+# Tables that are tiny, or that differ by a few records, often have their grand totals withheld.
+for number in range(40):
+    check_tables(f"narrow{number}", [1, 5, 10, 11, 12, 13, 14], reasons, footers)
+assert len(footers) == 6 and min(footers.values()) >= 3, footers
