@@ -152,6 +152,14 @@ fn print_table(folder: Path, columns: Columns, options: TableOptions) -> Outcome
   claim before io.write_stdout(_) { options.preview or Store.publish returned _ }
   claim never uses Stdout except [io.write_stdout]
 
+  // A footer is worked out from the totals that were released, of cells that add up.
+  claim before Footer.total(_, lines, totals) {
+    tables.cells_add_up(lines)
+      and any Store.publish(_, published, _) returned released {
+        lines == published.lines and totals == released
+      }
+  }
+
   // No line has that many records, so any larger number means the same.
   least = options.least.to_int() else Int.max_value()
 

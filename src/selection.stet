@@ -10,6 +10,15 @@ pub spec fn is_rising(records: [Size]) -> Bool {
   }
 }
 
+// Any amounts that the records might have.
+pub spec data Supposed { cents: List<Int> }
+
+spec fn Supposed.of(self, record: Int) -> Int { @cents.get(record) else 0 }
+
+pub spec fn Supposed.total(self, selection: Selection) -> Int {
+  selection.records.sum(record => @of(record))
+}
+
 // Selects record i if `is_selected[i]` is true.
 pub fn Selection.of(is_selected: [Bool]) -> Selection {
   claim result.record_count == is_selected.size
@@ -26,10 +35,34 @@ pub fn Selection.of(is_selected: [Bool]) -> Selection {
 // Returns each key that a selected record has, with the selected records that have it.
 pub fn Selection.split(self, keys: [u32]) -> List<(u32, Selection)> {
   require keys.size == @record_count
+  claim every amounts: Supposed {
+    result.sum(part => amounts.total(part.1)) == amounts.total(self)
+  }
 
-  @records
-    .group_by(record => keys[record])
-    .map((key, records) => (key, Selection { records, record_count: @record_count }))
+  groups = @records.group_by(record => keys[record])
+  prove every _, records in groups { is_rising(records) }
+  proof groups_add_up(self, keys, groups)
+  groups.map((key, records) => (key, Selection { records, record_count: @record_count }))
+}
+
+proof fn groups_add_up(whole: Selection, keys: [u32], groups: Map<u32, List<Size>>) {
+  require keys.size == whole.record_count
+  require every record in whole.records { groups.has(keys[record]) }
+  require every key, records in groups {
+    identical(records, whole.records.filter(record => keys[record] == key))
+  }
+
+  claim every amounts: Supposed {
+    groups.entry_list().sum(entry => entry.value.sum(record => amounts.of(record)))
+      == amounts.total(whole)
+  } by {
+    sum_by_groups(
+      whole.records,
+      record => keys.get(record) else 0,
+      groups,
+      record => amounts.of(record),
+    )
+  }
 }
 
 // Whether `gaps` says how many records are skipped before each of these.

@@ -1,7 +1,7 @@
 // A table's lines: which records each one covers, and how it's printed. It's never given an amount.
 import ./query { InvalidQuery }
 import ./returns { Attributes, Column }
-import ./selection { Selection }
+import ./selection { Selection, Supposed }
 
 // The table that was asked for. It covers the records that the query `filter` selects, or all.
 pub data Layout { columns: List<Text>, filter: Text? = none, has_footer: Bool = false }
@@ -19,7 +19,21 @@ const rest = "(rest)"
 
 pub fn Line.is_cell(self) -> Bool { @values.all(value => value is not none) }
 
+pub spec fn cells_total(lines: [Line], amounts: Supposed) -> Int {
+  lines.sum(line => if line.is_cell() { amounts.total(line.selection) } else { 0 })
+}
+
+// Whether the cells add up to the last line, whatever the amounts. So each of its records is in
+// just one cell.
+pub spec fn cells_add_up(lines: [Line]) -> Bool {
+  lines.size > 0 and every amounts: Supposed {
+    cells_total(lines, amounts) == amounts.total(lines[lines.size - 1].selection)
+  }
+}
+
 pub fn Table.new(layout: Layout, attributes: Attributes) -> Table {
+  claim if succeeds { cells_add_up(result.lines) }
+
   var columns = List<read Column>()
   for at, name in layout.columns {
     if layout.columns[..at].has(name) { fail InvalidTable { message: "{name} is given twice" } }
@@ -38,7 +52,12 @@ pub fn Table.new(layout: Layout, attributes: Attributes) -> Table {
   }
 
   var lines: List<Line> = [Line { values: [], selection: covered }]
-  for column in columns { lines = break_down(lines, column) }
+  for column in columns {
+    invariant cells_add_up(lines)
+
+    lines = break_down(lines, column)
+  }
+
   Table { layout, lines }
 }
 
@@ -51,11 +70,32 @@ fn reject_footer_mark(column: Column, covered: Selection) {
 
 // Replaces each line by one for each value that its records have in this column, and their margin.
 fn break_down(take lines: List<Line>, column: Column) -> List<Line> {
+  claim every amounts: Supposed {
+    if succeeds {
+      cells_total(result, amounts) == cells_total(old lines, amounts)
+    }
+  }
+
+  claim if succeeds { result.last()?.selection == (old lines).last()?.selection }
+
   var finer = List<Line>()
-  for line in take lines {
+  for done, line in take lines {
+    invariant every amounts: Supposed {
+      cells_total(finer, amounts) == cells_total((old lines)[..done], amounts)
+    }
+
+    invariant finer.last()?.selection == (old lines)[..done].last()?.selection
+
     var parts = line.selection.split(column.codes)
     parts.sort_by(((code, _)) => column.values[code][..])
-    for (code, selection) in take parts {
+    spec sorted = parts
+    for at, (code, selection) in take parts {
+      invariant every amounts: Supposed {
+        cells_total(finer, amounts)
+          == cells_total((old lines)[..done], amounts)
+            + if line.is_cell() { sorted[..at].sum(part => amounts.total(part.1)) } else { 0 }
+      }
+
       value = column.values[code]
       if value == margin {
         fail InvalidTable { message: "a record's {column.name} is (all)" }
