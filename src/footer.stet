@@ -35,12 +35,14 @@ pub fn Footer.new(lines: [Line], is_shown: [Bool], least: Int) -> Footer uses no
   Footer { record_count, is_shown: is_shown[lines.size - 1] and not is_small_line }
 }
 
+// Whether these amounts would give every total that's shown.
 spec fn fit(amounts: Supposed, lines: [Line], totals: [Total?]) -> Bool {
   totals.size == lines.size and every at, line in lines {
     if totals[at] is some(total) { total.cents == amounts.total(line.selection) }
   }
 }
 
+// The sum of the withheld cells among the first `end` lines.
 spec fn withheld_total(lines: [Line], totals: [Total?], amounts: Supposed, end: Int) -> Int {
   require end <= lines.size, end <= totals.size
 

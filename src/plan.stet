@@ -73,6 +73,8 @@ pub fn Plan.new(gate: Gate, lines: [Line], least: Int) -> Plan uses nothing {
 
     // Nothing has been given away so far, since each release is checked with all the earlier ones.
     invariant plan.releases.is_empty() or not reveals_a_record(plan.gate.groups)
+
+    // That goes for small lines too, since each release is checked against all of the secrets.
     invariant not exposes_small_line(gate.groups, plan.gate.groups, lines, least)
 
     invariant every each, line in lines {

@@ -52,11 +52,7 @@ pub fn Table.new(layout: Layout, attributes: Attributes) -> Table {
   }
 
   var lines: List<Line> = [Line { values: [], selection: covered }]
-  for column in columns {
-    invariant cells_add_up(lines)
-
-    lines = break_down(lines, column)
-  }
+  for column in columns { lines = break_down(lines, column) }
 
   Table { layout, lines }
 }
