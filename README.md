@@ -42,8 +42,8 @@ owner can read them, so give researchers the answers and not the folder.
 and could then be made to reveal a record. The program can't tell that this has happened.
 
 ## Publishing a table
-`table STORE COLUMN... [--where QUERY] [--least N] [--preview]` releases a whole table, by one to
-three public columns, and prints it as CSV.
+`table STORE COLUMN... [--where QUERY] [--least N] [--preview] [--rest]` releases a whole table, by
+one to three public columns, and prints it as CSV.
 
     $ tmp/totals init tmp/press examples/returns.csv --amount turnover
     stored 12 records
@@ -69,13 +69,28 @@ The west has fewer than four records. The south is withheld too, or subtracting 
 - Nothing is printed until every release is on disk. A crash may leave some lines released, and
   asking again gives the same table if nothing else was released meanwhile.
 
+`--rest` adds a footer after the grand total, to say how much the table leaves out.
+
+    $ tmp/totals table tmp/press region --least 4 --rest | tail -2
+    (all),12,163064901.55
+    (rest),7,110441850.30
+
+- It has the number of records in the withheld cells, and their total, or `0,0.00` if there are none.
+  A cell is a line with no `(all)`, so no record counts twice. A preview has `shown` for the total.
+- It isn't one of the table's lines, changes none of them, and gets no entry in the history.
+- **Its total is `withheld` if the grand total is,** since adding the shown cells would give that
+  away, and with it a record or a small line. It's also withheld if its records are just those of
+  one small line. Its count is always printed, and a preview says `withheld` too.
+- With `--rest`, no covered record may have the value `(rest)` in one of the table's columns.
+
 ## How it works
 Each released sum is an equation. Records that all releases have treated alike share a group
 (src/groups.stet), and elimination in integers of any size (src/elimination.stet) then finds one of
 two things: a combination of the sums that isolates a record, or a way to change every lone record's
 amount that no sum would notice. The gate checks that evidence (src/evidence.stet) before it decides.
 A table (src/tables.stet) is first decided on a copy of the gate (src/plan.stet), with the same two
-kinds of evidence for each small line's total. A preview stops there.
+kinds of evidence for each small line's total. A preview stops there. A footer's total is the grand
+total less the shown cells (src/footer.stet), so it needs no release of its own.
 
 | The store's file | Holds |
 |-|-|
@@ -132,6 +147,8 @@ If its evidence failed a check, the program would stop with no answer.
   head that covers all of them has been saved.
 - A preview adds nothing up, and nothing to the log. It decides by the same function as the real
   table, from the history that it read in its turn.
+- A table's cells add up to its grand total. A footer's count is that of the withheld cells, and its
+  total is their exact sum. That follows from the table's shown totals, so it gives nothing more away.
 - No public column has the confidential one's name.
 - No command writes a file except to make a store, through the journal, or to save the checkpoint.
   A store is made only by a call that won't replace a folder.
@@ -149,5 +166,7 @@ Each proof is about one run, and trusts that locks, syncs and renames do what th
   selects, writing a total in digits, and printing a batch's replies in order.
 - Finding a table's lines and their records, the order in which they're decided, their queries in
   the history, and printing them as CSV.
+- That a footer's total is withheld just when it would give away a record or a small line, or show
+  a small line's total. Printing the footer, and that it changes neither the lines nor the history.
 - That a preview prints what the real table then does, and that asking again gives the same table.
 - The whole program, against two plain models, and on a million records.
