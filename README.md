@@ -116,50 +116,64 @@ small. It slows with the history as a batch does: after one such table, a second
 columns takes about 40 s either way. Other queries wait for a table to finish.
 
 ## What's proved, and what's tested
+Here, to *give away* an amount or a total is to let it be worked out by adding, subtracting and
+scaling released totals. **Nothing below covers what a reader knows already.** A firm can subtract
+its own amount from a total of two, and a total of 0 shows every amount in it if none is negative.
+
+**Each proof is about one run of one command,** and about the history that it has read. It trusts
+that locks, syncs and renames do what they promise. That no release is lost from one run to the next
+is only tested.
+
 **Checked on every query, by checks that are proved right.** The elimination itself is only tested.
-If its evidence failed a check, the program would stop with no answer.
-- A new sum is released only if no linear combination of it and the sums in the log gives one
-  record's amount. A repeat isn't checked again.
-- It's refused only if some combination does.
-- A table's releases, with all the earlier ones, give no record's amount, and no small line's total
-  that the earlier ones didn't. That holds even if it fails partway.
+If its evidence failed a check, the program would give no answer.
+- A new sum is released only if it and the earlier ones together give away no record. A repeat isn't
+  checked again.
+- A sum is refused only if it would give one away.
+- A table gives away no record, and no small line's total that wasn't given away before. That holds
+  even if it fails partway.
 - A table withholds a line only if it's small or is one record, or if releasing it would have given
   away a record or such a total.
 
-**Proved.**
-- The gate has one equation for each release that its run has read or written, from one query to the
-  next, and even after a failure. Grouping records changes no equation.
-- A release's entry in the log gives back exactly the records that were summed.
-- Adding an entry keeps the earlier ones. It moves the head only once the log is synced, to just
-  after that entry, by a durable save. For a repeat, the same head is saved again.
-- Before each decision, a run takes its turn and reads up to the head. Unless that fails, it then has
-  exactly the entries that the log does, provided that nothing else has changed them.
+**Proved about answers.**
+- Whether a sum is refused depends only on which records are selected, now and in earlier releases,
+  and they're selected by the public columns alone. A checkpoint can't change it.
+- A refused query adds up no amounts, and adds nothing to the log.
 - A query counts as a repeat if and only if exactly its records have been summed before.
-- Whether a decision is a refusal depends only on which records are selected, now and in earlier
-  releases, and they're selected by the public columns alone. A checkpoint can't change it. A refused
-  query adds nothing up, and nothing to the log.
-- Amounts are only added up after the gate has passed those records, and a head that covers their
-  release has been saved. The sum is exact, and can't overflow.
+- A total is the exact sum of the selected records, and can't overflow. It's only added up once
+  those records have been allowed, and their release is on disk.
 - `sum` prints no total but the store's answer to its query, and a batch's reply to a valid line is
   the store's answer to that line.
-- A table is decided and recorded in one turn, by code that's given no amounts. It shows no small
-  line's total. Each total is the exact sum of its line's records, and nothing is printed until a
-  head that covers all of them has been saved.
-- A preview adds nothing up, and nothing to the log. It decides by the same function as the real
-  table, from the history that it read in its turn.
-- A table's cells add up to its grand total. A footer's count is that of the withheld cells, and its
-  total is their exact sum. That follows from the table's shown totals, so it gives nothing more away.
 - No public column has the confidential one's name.
-- No command writes a file except to make a store, through the journal, or to save the checkpoint.
-  A store is made only by a call that won't replace a folder.
 
-Each proof is about one run, and trusts that locks, syncs and renames do what they promise.
+**Proved about tables.** These rules, and the two checked above, are about how the store answers for
+a given set of lines and a given `--least`. Getting those from the command line, and printing each
+answer on the right row, are only tested.
+- A table is decided without the amounts. It's decided and recorded with nobody else's query between
+  its lines, and nothing is printed until all of its releases are on disk.
+- It shows no small line's total. Each total that it shows is the exact sum of its line's records.
+- A preview adds up no amounts, and adds nothing to the log. It's decided just as the real table is.
+- A table's cells add up to its grand total.
+- If a footer has a total, it's the exact sum of the withheld cells. It follows from the totals that
+  the table shows, so it gives nothing more away.
+- A footer's count is right, if it's told correctly which lines were withheld. That's only tested.
+
+**Proved about the files.**
+- Before it decides anything, a run waits for the others to finish writing, and reads every release
+  in the log as far as the `head` says. Finding any beyond the `head` is only tested.
+- A run's decisions take account of exactly the releases that it has read or written, even after a
+  failure. Grouping records changes none of them.
+- A release's entry in the log gives back exactly the records that were summed.
+- Adding an entry keeps all those that the run has read. The `head` moves to just after it only once
+  the log is synced, and is then synced itself. For a repeat, the same `head` is saved again.
+- No command writes a file except to make a store, to keep its `log` and `head`, or to save the
+  checkpoint. Making a store never replaces a folder.
 
 **Only tested.**
 - That no release is lost from one run to the next. The tests put `sum`, `batch` and `table` through
   kills, power cuts, failing disks and races, and give stores an older copy of each file.
-- That the checksums notice damage, that a sound log passes them, and that an older head is moved
-  past every whole entry.
+- That the checksums notice damage, that a sound log passes them, and that an older `head` is moved
+  past every whole entry. **Damage beyond the `head` isn't noticed.** It's taken for a crash, and
+  the releases from there on are forgotten, so don't restore even the `head` alone.
 - That messages, exit codes and the history say nothing about the amounts. The tests compare stores
   that differ only in those. Nothing checks whether the time that an answer takes depends on them.
 - Reading CSV and keeping its amounts out of the public columns, finding the records that a query
