@@ -65,3 +65,74 @@ Each of these was seen, and could hurt someone. Most look deliberate.
    can now read the other's amount from one row.
 6. **A second store of the same returns knows nothing of the first.** That includes a copy made by
    `cp -al`, whose two sides together gave away a record.
+
+## 2027-01-08, second review, of b39bcea
+Two more bugs: one ruins a sound store, and one is about speed. No wrong total, wrong refusal or
+panic was found. The code is the same as in the first review, so its bug and gaps still stand.
+
+### What I tried
+- Moving a store, or a link to it, in the middle of a table or a batch's query.
+- 150 races of four batches and two tables, with two of each six killed by signals. All 13,722
+  answers agreed with the final history in exact fractions, and no history gave away a record.
+- Killed and racing `init`s, a limit on file size in the middle of a table, and sums beside a batch.
+- Other large shapes: a column with 30,000 values, 16,000 columns, 2,000 nested ranges, 1,900 sliding
+  ones, and a batch of 100,000 lines.
+- Arguments that aren't UTF-8, mistyped queries, and CSV that's cut short, doubled or has ditto marks.
+
+### Bug 1: a store that takes another's name while that one is in use is ruined
+The office points `current` at another store while someone prints an earlier table again. `u.csv` is
+the first review's file.
+
+    tmp/main init a u.csv --amount turnover
+    tmp/main table a region industry age --least 2 > /dev/null     # 33 s, and 1.7 s when repeated
+    tmp/main init b examples/returns.csv --amount turnover
+    tmp/main sum b 'sector = mining'
+    ln -s a current
+    tmp/main table current region industry age --least 2 > /dev/null &
+    sleep 0.7; ln -sfn b current; wait
+    tmp/main sum b all
+
+The right answer is 163064901.55. The table may finish or fail, but it's about `a` and should leave
+`b` alone. Nothing was restored from a backup, and nobody else touched either store's files.
+
+The table exits with 0 and no warning, and **`b/head` is overwritten with `a`'s.** From then on `sum`
+and `history` on `b` say `the store is damaged: its file log doesn't check out`, though its log is
+sound. Deleting `checkpoint` or `head` doesn't help. README.md forbids a restore, and a new store
+would forget `b`'s releases, so the office has no safe way back.
+
+That happened in 5 tries of 5. It also happened with no link, by `mv a old; mv b a` during a repeated
+table. Moving the link under a busy `batch` ruined `b` in 4 tries of 20 with repeated queries, and in
+2 of 60 with new ones. A table with new lines to release failed, and left `b` sound, in my one try.
+
+### Bug 2: a table by one column of many values takes minutes, even on a fresh store
+    python3 -c "
+    import random; random.seed(1); print('postcode,staff,turnover')
+    for i in range(200000): print(random.randrange(30000), random.randrange(2000), i, sep=',')" > p.csv
+    tmp/main init p p.csv --amount turnover
+    tmp/main table p postcode
+
+The right answer is the table's 29,961 lines in seconds. Unlike the first review's slow tables, this
+has no history and no crossing margins: it's a grand total, and cells that share no record.
+
+It took **149 s,** of which 144 s was on the processor, and 162 s with `--least 5`. Other queries have
+to wait for a table. The same number of records takes 12 s with 7,500 postcodes and 40 s with 15,000,
+so twice the lines take nearly four times as long. Printing the table again takes 2 s.
+
+### For the owner to decide
+Each of these was seen. They're numbered on from the first review's.
+
+7. **A busy batch can keep a `sum` waiting for hundreds of its queries.** Beside a batch of 1,000
+   random halves of 400 records, a `sum` that needs 0.5 s once waited 91 s, while 328 queries went
+   ahead of it. After 10 s it prints `waiting for the lock on h/: end the run that has it`, though
+   nothing is wrong. README.md only says that queries wait for a table.
+8. **A value that no record has is accepted in silence,** and so are single quotes, as part of the
+   value. On examples/returns.csv, `region = 'north'` gives 0.00, `region != 'north'` gives the grand
+   total, and `region in (north, suoth)` gives the north alone. `--where 'region != North'` releases a
+   table that includes the north, for good.
+9. **Two ditto marks in the CSV can make an amount public.** The rows `Birch,",777.77` and
+   `Cedar,",30` are valid CSV for one record, whose region has Birch's amount in it. `table` by region
+   then prints 777.77, even in a preview. The only sign is that `init` counts one record too few.
+10. **A CSV that's cut short in its last amount is stored as it is.** Without its last 7 bytes,
+    examples/returns.csv still has 12 records, but the last has 1530 in place of 1530000.00.
+11. **A long chain of `or` is slow.** On a million records, 5,000 firms joined by `or` take 22 s, and
+    the same firms in `in (…)` take 0.1 s.
