@@ -1173,3 +1173,49 @@ test "a footer of a few records is withheld only if they make up a small line" w
     expect footer_of("a b --least 3") == "(rest),(rest),2,withheld"
   })
 }
+
+const returns_with_quotes = [
+  "firm,region,staff,turnover",
+  `"Ash ""Senior"", Ltd",north,12,10.25`,
+  "Birch,north,4,777.77",
+  "Cedar,north,60,30",
+  `Dale,"south, coast",9,40`,
+  `Elm,"south, coast",58,50.50`,
+  `Fern,"""",3,5`,
+  `Gorse,"""",71,6`,
+  `Hazel,"""",2,7`,
+  `Ivy,"""",8,8`,
+  "",
+].join("\r\n")
+
+fn expect_mistake(arguments: Str, named: Str) {
+  reply = run_command(arguments)
+  expect reply.exit_code == 2 and reply.stdout == "" and reply.stderr.contains(named)
+}
+
+test "an option's second value is a mistake, and a second flag is harmless" with scenarios {
+  with_tool(() => {
+    write_file("returns.csv", returns_with_quotes)
+    expect_mistake("init s returns.csv --amount turnover --amount staff", "--amount")
+    expect run_command("init s returns.csv --amount turnover")
+      == answer("stored 9 records\npublic columns: firm, region, staff")
+
+    expect_mistake("table s region --least 3 --least 1", "--least")
+    expect_mistake("table s region --where 'staff < 60' --where 'staff >= 4'", "--where")
+    expect_mistake("table s --least=3 region --least 3 --preview", "--least")
+    expect recorded_queries() == []
+
+    preview = run_command("table s region --preview --rest --least 3 --preview")
+    expect recorded_queries() == []
+    reply = run_command("table s region --rest --least 3 --rest")
+    expect reply.exit_code == 0 and preview == as_preview(reply)
+    expect reply.stdout.lines() == [
+      "region,records,total",
+      `"""",4,26.00`,
+      "north,3,withheld",
+      `"south, coast",2,withheld`,
+      "(all),9,934.52",
+      "(rest),5,908.52",
+    ]
+  })
+}
