@@ -1219,3 +1219,29 @@ test "an option's second value is a mistake, and a second flag is harmless" with
     ]
   })
 }
+
+// Returns the options that a command's help shows with a value, as in `--least N`.
+fn options_with_values(command: Str) -> List<Text> {
+  run_command("{command} --help").stdout.lines().filter_map(line => {
+    [name, value, ..] = line.words().list() else return none
+    if name.starts_with("--") and value == value.upper_ascii() { "{name}" } else { none }
+  })
+}
+
+// It takes the options from the help, so it covers any that's added later.
+test "no option takes a second value, however it's spelled" with scenarios {
+  commands = ["init t firms.csv", "sum s all", "batch s", "table s region", "history s"]
+  (first, second) = (each(" 2", "=2"), each(" 2", "=2", " 3", "=3"))
+  with_store(() => {
+    var tried = Set<Text>()
+    for command in commands {
+      for option in options_with_values(command) {
+        expect_mistake("{command} {option}{first} {option}{second}", "{option} was given twice")
+        _ = tried.add(option)
+      }
+    }
+
+    expect ["--amount", "--where", "--least"].all(option => tried.has(option))
+    expect recorded_queries() == [] and read_file_bytes("t/returns") is none
+  })
+}
