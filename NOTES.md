@@ -1,12 +1,7 @@
 # Notes
 
 ## Open questions
-- Is `withheld` what the office wants in a footer whose total would break rule 1 or 7? `--rest` was
-  asked for with a total every time. But the footer and the shown cells add up to the grand total,
-  so it would give away one that's withheld. For now such a footer has its count and `withheld`, in
-  a preview too, and the exit code is 0.
-- May a footer show its total when its records are exactly those of a small line that could be worked
-  out already? Rule 7 says no, so it's withheld, as that line is, even if subtracting would give it.
+None.
 
 ## Rules that must always hold
 1. Nobody can work out one record's amount by adding, subtracting and scaling the released totals.
@@ -27,6 +22,7 @@
 11. A table has the same lines, and leaves the same history, with its footer as without it.
 12. Rules 1, 3, 7, 8 and 9 cover the footer too. It isn't recorded, so its total is shown only if the
     table's shown lines give it. It's withheld only if showing it would break rule 1 or 7.
+13. No option's value is silently ignored.
 
 ## Other rules
 - A near miss isn't a disclosure. A total of two firms is released, though either could subtract its

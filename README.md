@@ -32,6 +32,8 @@ The south's two mines are refused because subtracting them would leave the one i
   `in (a, b)` compare text exactly, and `<`, `<=`, `>` and `>=` compare whole numbers. Put double
   quotes around a name or a value that has spaces or symbols, as in `firm != "Ivy Salt"`.
 - `batch` prints one line for each line that it reads: a total, `refused` or `invalid query: …`.
+- Giving `--amount`, `--where` or `--least` twice is a mistake, even with the same value. Repeating
+  `--preview` or `--rest` is harmless.
 - The exit code is 0 for success, 1 if `sum` is refused, 2 for a mistake in a query, a table, the
   CSV or the command line, and 3 if the store or the output failed.
 

@@ -225,7 +225,7 @@ fn run(command: Command) -> Outcome {
 
 fn main() -> u8 {
   system.private_file_modes()
-  command = cli.read<Command>("totals") catch e { return cli.report(e) }
+  command = cli.read<Command>("totals", reject_repeats: true) catch e { return cli.report(e) }
   outcome = run(command) catch e {
     match e {
       InvalidQuery(problem) => complain(:invalid, "invalid query: {problem.message}")
