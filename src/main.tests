@@ -1245,3 +1245,16 @@ test "no option takes a second value, however it's spelled" with scenarios {
     expect recorded_queries() == [] and read_file_bytes("t/returns") is none
   })
 }
+
+test "two ditto marks make no store" with scenarios {
+  rows = ["firm,region,turnover", "Ash,north,10", `Birch,",777.77`, `Cedar,",30`, "Dale,south,40"]
+  with_tool(() => {
+    write_file("ditto.csv", rows.join("\n"))
+    expect run_command("init s ditto.csv --amount turnover") == CommandResult {
+      exit_code: 2,
+      stderr: "totals: ditto.csv: line 3: a name or a value has a line break in it\n",
+    }
+
+    expect run_command("init s firms.csv --amount sales").exit_code == 0
+  })
+}
