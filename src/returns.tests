@@ -36,3 +36,40 @@ test "a second column with the amounts' name doesn't become public" {
 test "a second column with no name doesn't become public, if the amounts' has none" {
   expect Returns.from_csv("firm,,\na,1,1\n", "") fails InvalidReturns(_)
 }
+
+type Cell = Int where 0 <= it < 12
+
+// Stray quotes can only carry one row's cells into another's by enclosing a line break.
+test "a file is stored only if each row is one line, or else the first other row is named" (
+  text: Text,
+  odd_cells: List<Cell>,
+  blank_lines: [Bool; 4],
+) {
+  odd = "odd{each("", "\n", "\r", "\r\n")}{text}"
+  ending = each("\n", "\r\n")
+  has_break = odd.has('\n') or odd.has('\r')
+
+  var file = "", line = 0, first_bad_line: Int? = none
+  for row, follows_blank in blank_lines {
+    if follows_blank { file.add(ending) }
+    line += 1 + Int(follows_blank)
+
+    var cells: List<Text> = if row == 0 { ["firm", "sales", "region"] } else { ["a", "1", "b"] }
+    for column in 0..3 {
+      if not odd_cells.has(row * 3 + column) or (column == 1 and not has_break) { continue }
+      cells[column] = "\"{column}{odd.replace(`"`, `""`)}\""
+      if has_break and first_bad_line is none { first_bad_line = line }
+    }
+
+    file.add("{cells.join(",")}{ending}")
+  }
+
+  outcome = "{Returns.from_csv(file, "sales").attributes.record_count} records" catch e { "{e}" }
+  expected = if first_bad_line is some(bad) {
+    "line {bad}: a name or a value has a line break in it"
+  } else {
+    "3 records"
+  }
+
+  expect outcome == expected
+}
