@@ -40,6 +40,7 @@ None.
 - `init` needs at least one record, and refuses a folder that exists. It rejects an amount that's
   blank, would need rounding, or is beyond 92 quadrillion. Amounts may be negative, or have an
   exponent, as in `1.2E+6`.
+- If a row isn't valid CSV at all, `init` names the line of the fault, and not where the row begins.
 - Only a blank name may be shared by several columns, and then neither `--amount` nor a query can
   use it.
 - `<`, `<=`, `>` and `>=` never select a blank cell, and are a mistake on a column that holds

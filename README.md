@@ -28,6 +28,9 @@ The south's two mines are refused because subtracting them would leave the one i
 - `init` reads CSV with a header row. The `--amount` column is confidential, and has at most two
   decimal places. **Every other column is public,** so leave out any that isn't. It's each row
   that's protected, so give a firm one row.
+- **No name or value in the CSV may have a line break** (CR or LF), even in quotes, since two stray
+  quotes would put the amounts between them into a public column. `init` gives the line on which
+  that row begins, and makes no store. A store that already has such values still works.
 - A query is `all`, or conditions joined by `not`, `and`, `or` and parentheses. `=`, `!=` and
   `in (a, b)` compare text exactly, and `<`, `<=`, `>` and `>=` compare whole numbers. Put double
   quotes around a name or a value that has spaces or symbols, as in `firm != "Ivy Salt"`.

@@ -1,6 +1,9 @@
 // These tests run the real main on a simulated machine.
 import tasks
+import ./amounts { Amount }
 import ./plain
+import ./returns { Attributes, Column }
+import ./sealed
 import server/scenarios {
   CommandResult, HostProcess, becomes_true, check_all_or_nothing, check_concurrent, power_loss,
   set_disk_fault, read_file_bytes, remove_file, run_command, start_command, wait_for, write_file,
@@ -83,6 +86,9 @@ test "bad returns make no store" with scenarios {
 test "a column's name can't send commands to the terminal, or add a line" with scenarios {
   with_tool(() => {
     write_file("odd.csv", "\"firm\u{1b}[8m\n\",profit,sales\nAsh,1,2\n")
+    expect_mistake("init s odd.csv --amount sales", "line 1")
+
+    write_file("odd.csv", "\"firm\u{1b}[8m\u{b}\",profit,sales\nAsh,1,2\n")
     expect run_command("init s odd.csv --amount sales").stdout
       == "stored 1 record\npublic columns: firm\u{fffd}[8m\u{fffd}, profit\n"
   })
@@ -1256,5 +1262,23 @@ test "two ditto marks make no store" with scenarios {
     }
 
     expect run_command("init s firms.csv --amount sales").exit_code == 0
+  })
+}
+
+test "an earlier store whose values have line breaks still answers" with scenarios {
+  column = Column { name: "region", values: ["a\nb", "c\r"], codes: [0, 0, 1, 1] }
+  contents = sealed.encode(Returns {
+    attributes: Attributes { record_count: 4, columns: [column] },
+    amounts: Amounts.of([1, 2, 4, 8].map(cents => Amount.units(cents))),
+  })
+
+  seed = sealed.checksum(contents) else panic("it's sealed")
+  with_tool(() => {
+    write_file("s/returns", contents)
+    for (name, data) in journal.first_files(seed) { write_file("s/{name}", data) }
+
+    expect ask("region = \"a\nb\"") == answer("0.03")
+    expect run_command("table s region")
+      == answer("region,records,total\n\"a\nb\",2,0.03\n\"c\r\",2,0.12\n(all),4,0.15")
   })
 }

@@ -16,6 +16,7 @@ pub type InvalidReturns =
   | no_such_column(name: Text)
   | shared_name(name: Text)
   | bad_amount(line: Size)
+  | line_break(line: Size)
   | no_records
 
 pub InvalidReturns is Shown {
@@ -24,6 +25,7 @@ pub InvalidReturns is Shown {
       :no_such_column(name) => "there's no column called {name}"
       :shared_name(name) => "more than one column is called {name}"
       :bad_amount(line) => "line {line}: expected an amount such as -1234.50, of at most two decimal places and within 92 quadrillion"
+      :line_break(line) => "line {line}: a name or a value has a line break in it"
       :no_records => "there are no records"
     }
   }
@@ -37,6 +39,7 @@ pub fn Returns.from_csv(text: Str, amount_column: Str) -> Returns {
   }
 
   var input = csv.named_reader(text, ',')
+  reject_line_breaks(input.names, input.line)
   amount_at = input.names.find(amount_column) else fail InvalidReturns.no_such_column(amount_column)
 
   // The reader rejects a repeated name only if it isn't blank.
@@ -47,6 +50,7 @@ pub fn Returns.from_csv(text: Str, amount_column: Str) -> Returns {
   var amounts = List<Amount>()
   var builders = input.names.map(name => ColumnBuilder { name })
   while input.next() {
+    reject_line_breaks(input.row, input.line)
     for at, cell in input.row {
       if at == amount_at {
         amounts.push(Amount.read(cell) else fail InvalidReturns.bad_amount(input.line))
@@ -62,6 +66,15 @@ pub fn Returns.from_csv(text: Str, amount_column: Str) -> Returns {
   Returns {
     attributes: Attributes { record_count: amounts.size, columns },
     amounts: Amounts.of(amounts),
+  }
+}
+
+const line_breaks = ascii_set("\r\n")
+
+// Two stray quotes make one cell of all that's between them, which may include a row's amount.
+fn reject_line_breaks(cells: [Text], line: Size) {
+  if cells.any(cell => cell.find_in(line_breaks) is not none) {
+    fail InvalidReturns.line_break(line)
   }
 }
 

@@ -10,8 +10,23 @@ const firms = """
   Elm,north,ltd,5
   """
 
+// Unlike `init`, this accepts line breaks in values, since earlier stores may have them.
+fn attributes_of(file: Str) -> Attributes {
+  rows = csv.rows(file, ',')
+  var columns = List<Column>()
+  for at, name in rows[0] {
+    if name == "sales" { continue }
+    cells = rows[1..].map(row => row[at])
+    values = Set.of(cells).keys()
+    codes = cells.map(cell => u32(values.find(cell) else panic("every cell has a value")))
+    columns.push(Column { name, values, codes })
+  }
+
+  Attributes { record_count: rows.size - 1, columns }
+}
+
 fn table_of(columns: List<Text>, filter: Text? = none, file: Str = firms) -> Table {
-  Table.new(Layout { columns, filter }, Returns.from_csv(file, "sales").attributes)
+  Table.new(Layout { columns, filter }, attributes_of(file))
 }
 
 fn Table.blank_csv(self) -> Text { @csv(List<Text?>.filled(@lines.size, none)) }
@@ -103,7 +118,7 @@ test "each line has the records that its query selects, and each record is in al
     csv.add_exact_row(edit file, row.map(pick => values[pick]) + ["1"], ',')
   }
 
-  attributes = Returns.from_csv(file, "sales").attributes
+  attributes = attributes_of(file)
 
   layout = Layout { columns: names[..each(1, 2, 3)] }
   if rows.any(row => row[..layout.columns.size].any(pick => values[pick] == "(all)")) {
