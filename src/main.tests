@@ -1,12 +1,14 @@
 // These tests run the real main on a simulated machine.
+import sim
 import tasks
 import ./amounts { Amount }
 import ./plain
 import ./returns { Attributes, Column }
 import ./sealed
 import server/scenarios {
-  CommandResult, HostProcess, becomes_true, check_all_or_nothing, check_concurrent, power_loss,
-  set_disk_fault, read_file_bytes, remove_file, run_command, start_command, wait_for, write_file,
+  CommandResult, HostProcess, becomes_true, check_all_or_nothing, check_concurrent, main_host,
+  power_loss, set_disk_fault, read_file_bytes, remove_file, run_command, start_command, wait_for,
+  write_file,
 }
 
 const firms = """
@@ -1280,5 +1282,28 @@ test "an earlier store whose values have line breaks still answers" with scenari
     expect ask("region = \"a\nb\"") == answer("0.03")
     expect run_command("table s region")
       == answer("region,records,total\n\"a\nb\",2,0.03\n\"c\r\",2,0.12\n(all),4,0.15")
+  })
+}
+
+fn rename(from: Path, to: Path) { main_host().run_function(() => io.rename(from, to)) }
+
+test "a table that's printed again doesn't harm a store that takes its store's name"
+    with scenarios {
+  operation = each(1..=100)
+  with_store(() => {
+    expect run_command("table s region").exit_code == 0
+    expect run_command("init other firms.csv --amount sales").exit_code == 0
+    (_, moved) = sim.pause_at_file_operation(
+      operation,
+      1m,
+      () => run_command("table s region"),
+      _ => {
+        rename("s", "old")
+        rename("other", "s")
+      },
+    )
+
+    if operation == 100 { expect moved is none }  // So no operation was left out.
+    expect ask("all") == answer("3123.75")
   })
 }
