@@ -28,6 +28,26 @@ claim never uses files except [
   Journal.end_turn,
 ]
 
+// A path may come to mean another store at any moment. So a store's files are only reached through
+// its open folder, and `main` opens just one.
+claim never uses files except [
+  init,
+  io.Folder.open_to_read,
+  io.Folder.open_to_edit,
+  io.Folder.read,
+  io.Folder.open,
+  io.Folder.open_appender,
+  io.Folder.lock,
+  io.Folder.save,
+  io.Folder.copy_file,
+  io.File.size,
+  io.File.read_exact,
+  io.Appender.cut_to,
+  io.Appender.add,
+  io.Appender.sync,
+  io.Appender.into_bookmark,
+]
+
 // Releases totals of business returns, unless they would reveal one record's amount.
 type Command =
   | init(store: cli.File, csv: cli.File, Init)  // make a store from a CSV file of returns
@@ -224,6 +244,8 @@ fn run(command: Command) -> Outcome {
 }
 
 fn main() -> u8 {
+  claim io.Folder.open_to_read.calls.size + io.Folder.open_to_edit.calls.size <= 1
+
   system.private_file_modes()
   command = cli.read<Command>("totals", reject_repeats: true) catch e { return cli.report(e) }
   outcome = run(command) catch e {
