@@ -23,6 +23,7 @@ None.
 12. Rules 1, 3, 7, 8 and 9 cover the footer too. It isn't recorded, so its total is shown only if the
     table's shown lines give it. It's withheld only if showing it would break rule 1 or 7.
 13. No option's value is silently ignored.
+14. No command changes any store but the one that it opened.
 
 ## Other rules
 - A near miss isn't a disclosure. A total of two firms is released, though either could subtract its
@@ -63,5 +64,7 @@ None.
 - A checkpoint that can't be read is made again. If it can't be saved, that's only a warning.
 - If the `head` is behind the log, as after a crash, the next query, table or preview brings it up
   to date. That needs room on the disk for a copy of the log.
+- A store is its folder. The folder may be reached through a link, but its files can't be links, and
+  putting another store's files into it counts as a restore.
 - The program can't tell that a whole store, or its `log` and `head` together, was put back from an
   older copy. That forgets the later releases, so a store must never be restored from a backup.

@@ -41,7 +41,9 @@ The south's two mines are refused because subtracting them would leave the one i
   CSV or the command line, and 3 if the store or the output failed.
 
 Several commands may use a store at once. Its files hold the amounts unencrypted, and only their
-owner can read them, so give researchers the answers and not the folder.
+owner can read them, so give researchers the answers and not the folder. If the folder is moved, or
+another takes its name, a running command carries on with the one that it opened. If it's deleted,
+the command stops with 3 when it next needs a file.
 
 **Never restore a store from a backup.** It would forget every release since the backup was made,
 and could then be made to reveal a record. The program can't tell that this has happened.

@@ -16,9 +16,10 @@ pub Mark is Bytes { is_saved = true }
 
 pub data Damaged { file: Text }
 
-// `end` is how far this run has read or written, and `entries` are all of those before it.
+// `end` is how far this run has read or written, and `entries` are all of those before it. The
+// folder stays open, since its path may come to mean another one.
 pub type Journal {
-  pub readonly folder: Path,
+  pub readonly folder: io.Folder,
   seed: u64,
   pub readonly end: Mark,
   pub readonly entries: ProofOnly<List<List<u8>>> = proof_only([]),
@@ -70,23 +71,19 @@ pub fn first_files(seed: u64) -> List<(Text, List<u8>)> {
   [("log", []), ("head", sealed.encode(Mark { offset: 0, checksum: seed }))]
 }
 
-fn head_path(folder: Path) -> Path { "{folder}/head" }
-fn log_path(folder: Path) -> Path { "{folder}/log" }
-fn lock_path(folder: Path) -> Path { "{folder}/" }
-
-pub fn Journal.new(take folder: Path, seed: u64) -> Journal {
+pub fn Journal.new(take folder: io.Folder, seed: u64) -> Journal {
   Journal { folder, seed, end: Mark { offset: 0, checksum: seed } }
 }
 
 // Visits each entry that this run hasn't seen, with the mark after it. It needs no turn, since
 // nothing before the head ever changes. If it fails, don't rely on the entries that it visited.
 pub fn Journal.read_on<E>(edit self, visit: fn([u8], Mark) fails E) {
-  claim @folder == old @folder and (old @entries).is_prefix_of(@entries)
+  claim @folder.name == old @folder.name and (old @entries).is_prefix_of(@entries)
 
   // It reads right up to the saved head, and its entries are those that the file has.
   claim if succeeds { has_read_head(@folder, @end) }
   claim every log: List<u8> {
-    if io.holds(log_path(@folder).display(), log) and begins_with(log, old @entries) {
+    if io.holds(@folder.name_of("log"), log) and begins_with(log, old @entries) {
       begins_with(log, @entries)
     }
   }
@@ -94,7 +91,7 @@ pub fn Journal.read_on<E>(edit self, visit: fn([u8], Mark) fails E) {
   claim never uses files except [files.read]
 
   head = read_head(@folder)
-  file = io.open(log_path(@folder))
+  file = @folder.open("log")
   if file.size() < head.offset { fail Damaged { file: "log" } }
 
   while @end.offset < head.offset {
@@ -116,16 +113,16 @@ pub fn Journal.read_on<E>(edit self, visit: fn([u8], Mark) fails E) {
 // run may still be syncing the last one, so this is only good for a listing.
 pub fn Journal.list_rest<E>(take self, visit: fn([u8]) fails E) {
   @read_on((entry, _) => visit(entry))
-  _ = read_whole_entries(log_path(@folder), @end, visit)
+  _ = read_whole_entries(@folder, @end, visit)
 }
 
-fn read_head(folder: Path) -> Mark {
-  sealed.decode<Mark>(io.read(head_path(folder))) else fail Damaged { file: "head" }
+fn read_head(folder: io.Folder) -> Mark {
+  sealed.decode<Mark>(folder.read("head")) else fail Damaged { file: "head" }
 }
 
 // Visits the entries from `start` until one is torn or the file ends, and returns where they end.
-fn read_whole_entries<E>(path: Path, start: Mark, visit: fn([u8]) fails E) -> Mark {
-  file = io.open(path)
+fn read_whole_entries<E>(folder: io.Folder, start: Mark, visit: fn([u8]) fails E) -> Mark {
+  file = folder.open("log")
   size = file.size()
   var end = start
   while read_entry(file, end, size) is some((entry, next)) {
@@ -162,20 +159,28 @@ fn Mark.after(self, entry: [u8]) -> Mark {
 // Waits until no other run is writing, and then reads on to the last entry.
 pub fn Journal.take_turn<E>(edit self, visit: fn([u8], Mark) fails E) -> Turn {
   // The head is read while no other run can move it, and the turn is at this journal's own log.
-  claim before io.read(_, _) { io.lock returned _ }
-  claim before io.lock(path, _, is_shared) { path == lock_path(old @folder) and not is_shared }
-  claim io.lock.calls.size <= 1
+  claim before io.Folder.read(_, _, _) { io.Folder.lock returned _ }
+  claim before io.Folder.lock(folder, _, is_shared) {
+    folder.name == old @folder.name and not is_shared
+  }
+
+  claim io.Folder.lock.calls.size <= 1
   claim if succeeds { Journal.read_on returned _ and has_read_head(@folder, @end) }
-  claim if succeeds { result.log.file.name == log_path(@folder).display() }
-  claim never uses files except [files.read, io.lock, io.open_appender, Journal.advance_head]
+  claim if succeeds { result.log.file.name == @folder.name_of("log") }
+  claim never uses files except [
+    files.read,
+    io.Folder.lock,
+    io.Folder.open_appender,
+    Journal.advance_head,
+  ]
 
   // An older head is brought up to date before the entries are read.
   claim before Journal.read_on(_, _) { Journal.advance_head returned _ }
 
-  lock = io.lock(lock_path(@folder))
+  lock = @folder.lock()
   @advance_head(lock)
-  turn = Turn { log: io.open_appender(log_path(@folder), @bookmark.take()), lock }
-  if turn.log.change is :other { @check_from_start() }
+  turn = Turn { log: @folder.open_appender("log", @bookmark.take()), lock }
+  if turn.log.change is :other { @check_from_start(turn.log.file) }
   @read_on(visit)
   turn
 }
@@ -183,26 +188,26 @@ pub fn Journal.take_turn<E>(edit self, visit: fn([u8], Mark) fails E) -> Turn {
 // Moves the head over any whole entries that follow it. The log is first replaced by a copy, since
 // bytes whose sync once failed still read back, and no later sync or write in place saves them.
 fn Journal.advance_head(self, lock: io.Lock) {
-  claim before io.copy_file(from, to, durable) {
-    from == log_path(@folder) and to == from and durable
+  claim before io.Folder.copy_file(folder, from, to, durable) {
+    folder.name == @folder.name and from == "log" and to == from and durable
   }
 
-  claim before io.save(_, _, _) { io.copy_file returned _ }
-  claim never uses files except [files.read, io.copy_file, io.save]
+  claim before io.Folder.save(_, _, _, _, _) { io.Folder.copy_file returned _ }
+  claim never uses files except [files.read, io.Folder.copy_file, io.Folder.save]
 
   head = read_head(@folder)
-  path = log_path(@folder)
-  if read_whole_entries(path, head, _ => {}) == head { return }
+  if read_whole_entries(@folder, head, _ => {}) == head { return }
 
   // Such bytes may also vanish at any moment, so only what reached the copy counts.
-  io.copy_file(path, path)
-  @save_head(lock, read_whole_entries(path, head, _ => {}))
+  @folder.copy_file("log", "log")
+  @save_head(lock, read_whole_entries(@folder, head, _ => {}))
 }
 
-// Fails if any entry is damaged, even one that was sound when this run read it.
-fn Journal.check_from_start(self) {
-  var again = Journal.new(@folder, @seed)
-  again.read_on((_, _) => {})
+// Fails if an entry has been damaged since this run read it.
+fn Journal.check_from_start(self, log: io.File) {
+  var mark = Mark { offset: 0, checksum: @seed }
+  while read_entry(log, mark, @end.offset) is some((_, next)) { mark = next }
+  if mark != @end { fail Damaged { file: "log" } }
 }
 
 // Lets other runs in. Dropping the turn does too, but the next one then has to check the whole log.
@@ -212,39 +217,41 @@ pub fn Journal.end_turn(edit self, take turn: Turn) {
   @bookmark = (take turn.log).into_bookmark()
 }
 
-// Whether a call of `io.save` with these arguments makes `mark` the head, through a power cut too.
-spec fn is_head(folder: Path, mark: Mark, path: Path, contents: [u8], durable: Bool) -> Bool {
-  path == head_path(folder) and sealed.spells(contents, mark) and durable
+// Whether a save with these arguments makes `mark` the head, through a power cut too.
+spec fn is_head(mark: Mark, name: Str, contents: [u8], durable: Bool) -> Bool {
+  name == "head" and sealed.spells(contents, mark) and durable
 }
 
-pub spec fn has_read_head(folder: Path, mark: Mark) -> Bool {
-  any io.read(path, _) returned contents {
-    path == head_path(folder) and every saved: Mark {
+pub spec fn has_read_head(folder: io.Folder, mark: Mark) -> Bool {
+  any io.Folder.read(used, name, _) returned contents {
+    used.name == folder.name and name == "head" and every saved: Mark {
       if sealed.spells(contents, saved) { saved == mark }
     }
   }
 }
 
-pub spec fn has_saved_head(folder: Path, mark: Mark) -> Bool {
-  any io.save(path, contents, durable) returned _ { is_head(folder, mark, path, contents, durable) }
+pub spec fn has_saved_head(folder: io.Folder, mark: Mark) -> Bool {
+  any io.Folder.save(used, name, contents, _, durable) returned _ {
+    used.name == folder.name and is_head(mark, name, contents, durable)
+  }
 }
 
 pub fn Journal.append(edit self, edit turn: Turn, entry: [u8]) {
   // The head only moves once the log is synced, and this only returns once both are on disk.
-  claim before io.save(_, _, _) { io.Appender.sync returned _ }
+  claim before io.Folder.save(_, _, _, _, _) { io.Appender.sync returned _ }
   claim before io.Appender.add(_, _) { not io.Appender.sync called }
   claim if succeeds { io.Appender.add returned _ and has_saved_head(@folder, @end) }
 
   // The head moves to just after this entry, which is where the synced log ends, and nowhere else.
-  claim before io.save(path, contents, durable) {
-    is_head(old @folder, (old @end).after(entry), path, contents, durable)
+  claim before io.Folder.save(folder, name, contents, _, durable) {
+    folder.name == old @folder.name and is_head((old @end).after(entry), name, contents, durable)
   }
 
   claim @end == if succeeds { (old @end).after(entry) } else { old @end }
   claim if succeeds { turn.log.synced_size == @end.offset }
 
   // The file then has the earlier entries and this one.
-  claim @folder == old @folder
+  claim @folder.name == old @folder.name
   claim @entries == if succeeds { old @entries + [entry] } else { old @entries }
   claim every found: List<u8> {
     was = (old turn.log).contents(found)
@@ -266,7 +273,12 @@ pub fn Journal.append(edit self, edit turn: Turn, entry: [u8]) {
     size == old @end.offset and not io.Appender.add called
   }
 
-  claim never uses files except [io.Appender.cut_to, io.Appender.add, io.Appender.sync, io.save]
+  claim never uses files except [
+    io.Appender.cut_to,
+    io.Appender.add,
+    io.Appender.sync,
+    io.Folder.save,
+  ]
 
   end = @end.after(entry)
   turn.log.cut_to(@end.offset)
@@ -280,14 +292,15 @@ pub fn Journal.append(edit self, edit turn: Turn, entry: [u8]) {
 // Makes sure that the entries which this run has read will survive a power cut. Their writer may
 // have been killed after it replaced the head, and before that was durable.
 pub fn Journal.confirm(self, turn: Turn) {
-  claim before io.save(path, contents, durable) { is_head(@folder, @end, path, contents, durable) }
+  claim before io.Folder.save(folder, name, contents, _, durable) {
+    folder.name == @folder.name and is_head(@end, name, contents, durable)
+  }
+
   claim if succeeds { has_saved_head(@folder, @end) }
-  claim never uses files except [io.save]
+  claim never uses files except [io.Folder.save]
 
   @save_head(turn.lock, @end)
 }
 
 // It asks for the lock so that no caller can have let go of it.
-fn Journal.save_head(self, _lock: io.Lock, end: Mark) {
-  io.save(head_path(@folder), sealed.encode(end))
-}
+fn Journal.save_head(self, _lock: io.Lock, end: Mark) { @folder.save("head", sealed.encode(end)) }

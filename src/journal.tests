@@ -11,7 +11,7 @@ fn create(entries: [Str]) {
 }
 
 fn add(entry: Str) {
-  var journal = Journal.new("j", seed)
+  var journal = Journal.new(io.Folder.open_to_edit("j"), seed)
   var turn = journal.take_turn((_, _) => {})
   journal.append(edit turn, entry)
 }
@@ -23,13 +23,13 @@ fn unseen(edit journal: Journal) -> List<Text> {
 }
 
 fn entries(with_seed: u64 = seed) -> List<Text> {
-  var journal = Journal.new("j", with_seed)
+  var journal = Journal.new(io.Folder.open_to_edit("j"), with_seed)
   unseen(edit journal)
 }
 
 test "a run reads each entry once, in order" {
   create(["one", ""])
-  var journal = Journal.new("j", seed)
+  var journal = Journal.new(io.Folder.open_to_edit("j"), seed)
   expect unseen(edit journal) == ["one", ""]
   add("three")
   expect unseen(edit journal) == ["three"]
@@ -59,7 +59,7 @@ test "a whole entry whose sync failed is on the disk before the head passes it" 
   Fs.failing_changes = [0]
   expect file.sync() fails io.Error { .. }
 
-  var journal = Journal.new("j", seed)
+  var journal = Journal.new(io.Folder.open_to_edit("j"), seed)
   _ = journal.take_turn((_, _) => {})
   Disk.restart(each(0..10))
   expect entries() == ["one", entry]
@@ -101,7 +101,7 @@ test "a run notices if the head goes back" {
   create(["one"])
   earlier = io.read("j/head")
   add("two")
-  var journal = Journal.new("j", seed)
+  var journal = Journal.new(io.Folder.open_to_edit("j"), seed)
   _ = unseen(edit journal)
   io.save("j/head", earlier)
   expect unseen(edit journal) fails Damaged { .. }

@@ -21,6 +21,7 @@ claim never uses Journal.append except [Store.ask, Store.publish]
 claim never uses files except [
   files.read,
   store.create,
+  io.Folder.open_to_edit,
   Store.save_checkpoint,
   Journal.take_turn,
   Journal.append,
@@ -103,7 +104,7 @@ fn init(folder: cli.File, file: cli.File, amount_column: Str) -> Outcome {
   :done
 }
 
-fn sum(folder: Path, query: Str) -> Outcome {
+fn sum(take folder: io.Folder, query: Str) -> Outcome {
   // It prints nothing but the total that the store has released for this query.
   claim before io.write_stdout(shown) {
     last Store.ask(_, query) returned :total(total) and shown == "{total}\n"
@@ -131,7 +132,7 @@ fn close(take opened: Store) {
 }
 
 // Prints one line for each line that it reads, so a program can hold a conversation with it.
-fn batch(folder: Path) -> Outcome {
+fn batch(take folder: io.Folder) -> Outcome {
   var opened = Store.open(folder), outcome = Outcome.done
   io.each_stdin_line(line => {
     reply = reply_to(edit opened, line) catch InvalidQuery(problem) {
@@ -164,7 +165,7 @@ fn reply_to(edit opened: Store, line: [u8]) -> Text {
   }
 }
 
-fn print_table(folder: Path, columns: Columns, options: TableOptions) -> Outcome {
+fn print_table(take folder: io.Folder, columns: Columns, options: TableOptions) -> Outcome {
   // A preview adds up no amount, and adds nothing to the log.
   claim if options.preview { Amounts.total never called and Journal.append never called }
 
@@ -222,7 +223,7 @@ fn published_csv(wanted: Table, totals: [Total?], least: Int) -> Text {
 
 fn total_field(total: Total?) -> Text? { total.map(shown => "{shown}") }
 
-fn history(folder: Path) -> Outcome {
+fn history(take folder: io.Folder) -> Outcome {
   var lines = List<Text>()
   store.each_release(folder, release => {
     count = release.gaps.size.with_noun("record", "records")
@@ -236,10 +237,11 @@ fn history(folder: Path) -> Outcome {
 fn run(command: Command) -> Outcome {
   match command {
     :init(folder, file, options) => init(folder, file, options.amount)
-    :sum(folder, query) => sum(folder.path(), query)
-    :batch(folder) => batch(folder.path())
-    :table(folder, columns, options) => print_table(folder.path(), columns, options)
-    :history(folder) => history(folder.path())
+    :sum(folder, query) => sum(io.Folder.open_to_edit(folder.path()), query)
+    :batch(folder) => batch(io.Folder.open_to_edit(folder.path()))
+    :table(folder, columns, options) =>
+      print_table(io.Folder.open_to_edit(folder.path()), columns, options)
+    :history(folder) => history(io.Folder.open_to_read(folder.path()))
   }
 }
 

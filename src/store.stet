@@ -28,13 +28,7 @@ Release is Bytes { is_saved = true }
 data Checkpoint { mark: Mark, basis: Basis }
 Checkpoint is Bytes { is_saved = true }
 
-pub type Store {
-  folder: Path,
-  returns: Returns,
-  journal: Journal,
-  gate: Gate,
-  checkpointed_releases: Size,
-}
+pub type Store { returns: Returns, journal: Journal, gate: Gate, checkpointed_releases: Size }
   // The gate knows of every release that this run has read or written, and of no other.
   claim @gate.groups.group_of.size == @returns.attributes.record_count
   claim are_sums_of(@gate.groups, @journal.entries)
@@ -67,24 +61,24 @@ pub fn create(folder: Path, returns: Returns) {
 }
 
 // Returns a store's returns, and its journal with nothing read yet.
-fn open_files(folder: Path) -> (Returns, Journal) {
-  contents = io.read("{folder}/returns")
+fn open_files(take folder: io.Folder) -> (Returns, Journal) {
+  contents = folder.read("returns")
   seed = sealed.checksum(contents) else fail Damaged { file: "returns" }
   returns = sealed.decode<Returns>(contents) else fail Damaged { file: "returns" }
   (returns, Journal.new(folder, seed))
 }
 
 // Visits each release, oldest first.
-pub fn each_release<E>(folder: Path, visit: fn(Release) fails E) {
+pub fn each_release<E>(take folder: io.Folder, visit: fn(Release) fails E) {
   (_, log) = open_files(folder)
   log.list_rest(entry => visit(decode_release(entry)))
 }
 
-pub fn Store.open(folder: Path) -> Store {
-  claim if succeeds { result.journal.folder == folder }
+pub fn Store.open(take folder: io.Folder) -> Store {
+  claim if succeeds { result.journal.folder.name == old folder.name }
 
   var (returns, log) = open_files(folder)
-  checkpoint = read_checkpoint(folder)
+  checkpoint = read_checkpoint(log.folder)
 
   var gate = Gate.new(returns.attributes.record_count), checkpoint_fits = false
   log.read_on((entry, mark) => {
@@ -94,30 +88,31 @@ pub fn Store.open(folder: Path) -> Store {
 
   if checkpoint_fits and take checkpoint is some(saved) { gate.resume(saved.basis) }
   checkpointed_releases = gate.basis.release_count
-  Store { folder, returns, journal: log, gate, checkpointed_releases }
+  Store { returns, journal: log, gate, checkpointed_releases }
 }
 
-fn checkpoint_path(folder: Path) -> Path { "{folder}/checkpoint" }
-
 // Returns none if it's missing or unreadable, or damaged as it may be after a power cut.
-fn read_checkpoint(folder: Path) -> Checkpoint? {
+fn read_checkpoint(folder: io.Folder) -> Checkpoint? {
   // Nothing that's wrong with a cache keeps the store from opening.
   claim succeeds
 
-  contents = io.read(checkpoint_path(folder)) catch io.Error(_) { return none }
+  contents = folder.read("checkpoint") catch io.Error(_) { return none }
   sealed.decode<Checkpoint>(contents)
 }
 
 // Saves this run's elimination, if it got further than the checkpoint that it started from.
 pub fn Store.save_checkpoint(edit self) {
   // It writes no other file.
-  claim before io.save(path, _, _) { path == checkpoint_path(old @folder) }
-  claim never uses files except [io.save]
+  claim before io.Folder.save(folder, name, _, _, _) {
+    folder.name == old @journal.folder.name and name == "checkpoint"
+  }
+
+  claim never uses files except [io.Folder.save]
 
   if @gate.basis.release_count == @checkpointed_releases { return }
 
   checkpoint = Checkpoint { mark: @journal.end, basis: @gate.basis }
-  io.save(checkpoint_path(@folder), sealed.encode(checkpoint), durable: false)
+  @journal.folder.save("checkpoint", sealed.encode(checkpoint), durable: false)
   @checkpointed_releases = @gate.basis.release_count
 }
 
@@ -153,7 +148,7 @@ fn replay(edit gate: Gate, entry: [u8]) {
 // Waits for this run's turn, and brings the gate up to date with what other runs have released.
 fn Store.take_turn(edit self) -> Turn {
   claim (old @journal.entries).is_prefix_of(@journal.entries) and @returns == old @returns
-  claim @journal.folder == old @journal.folder
+  claim @journal.folder.name == old @journal.folder.name
   claim Journal.take_turn.calls.size <= 1
   claim if succeeds {
     Journal.take_turn returned _ and journal.has_read_head(@journal.folder, @journal.end)
@@ -196,7 +191,7 @@ pub fn Store.ask(edit self, text: Str) -> Answer {
 
   // No release is forgotten and no return changes, even if this fails.
   claim (old @journal.entries).is_prefix_of(@journal.entries) and @returns == old @returns
-  claim @journal.folder == old @journal.folder
+  claim @journal.folder.name == old @journal.folder.name
 
   // A total is of the records that the query selects. The gate knows of that sum from now on, and
   // the head that's on disk covers it.
