@@ -236,35 +236,39 @@ pub spec fn has_saved_head(folder: io.Folder, mark: Mark) -> Bool {
   }
 }
 
-pub fn Journal.append(edit self, edit turn: Turn, entry: [u8]) {
+// Adds these entries, and waits for the disk no more often than it would for one. If it's cut
+// short, the log may keep the first few.
+pub fn Journal.append(edit self, edit turn: Turn, added: [List<u8>]) {
   // The head only moves once the log is synced, and this only returns once both are on disk.
   claim before io.Folder.save(_, _, _, _, _) { io.Appender.sync returned _ }
   claim before io.Appender.add(_, _) { not io.Appender.sync called }
   claim if succeeds { io.Appender.add returned _ and has_saved_head(@folder, @end) }
+  claim io.Appender.sync.calls.size <= 1 and io.Folder.save.calls.size <= 1
 
-  // The head moves to just after this entry, which is where the synced log ends, and nowhere else.
+  // The head moves to just after these entries, which is where the synced log ends, and nowhere
+  // else.
   claim before io.Folder.save(folder, name, contents, _, durable) {
-    folder.name == old @folder.name and is_head((old @end).after(entry), name, contents, durable)
+    folder.name == old @folder.name and is_head(frame(old @end, added).1, name, contents, durable)
   }
 
-  claim @end == if succeeds { (old @end).after(entry) } else { old @end }
+  claim @end == if succeeds { frame(old @end, added).1 } else { old @end }
   claim if succeeds { turn.log.synced_size == @end.offset }
 
-  // The file then has the earlier entries and this one.
+  // The file then has the earlier entries and these.
   claim @folder.name == old @folder.name
-  claim @entries == if succeeds { old @entries + [entry] } else { old @entries }
+  claim @entries == if succeeds { old @entries + added } else { old @entries }
   claim every found: List<u8> {
     was = (old turn.log).contents(found)
     if succeeds and was.size == old turn.log.size and begins_with(was, old @entries) {
       begins_with(turn.log.contents(found), @entries)
     }
   } by {
-    entry_is_added(
+    entries_are_added(
       (old turn.log).contents(found),
       turn.log.contents(found),
       old @entries,
-      entry,
-      @end.checksum,
+      added,
+      frame(old @end, added).0,
     )
   }
 
@@ -280,13 +284,32 @@ pub fn Journal.append(edit self, edit turn: Turn, entry: [u8]) {
     io.Folder.save,
   ]
 
-  end = @end.after(entry)
+  (frames, end) = frame(@end, added)
   turn.log.cut_to(@end.offset)
-  turn.log.add(concat([u64(entry.size).le_bytes(), entry, end.checksum.le_bytes()]))
+  turn.log.add(frames)
   turn.log.sync()
   @save_head(turn.lock, end)
   @end = end
-  @entries = proof_only(@entries + [entry])
+  @entries = proof_only(@entries + added)
+}
+
+// Returns these entries as they're written at `start`, and the mark after them.
+fn frame(start: Mark, entries: [List<u8>]) -> (List<u8>, Mark) {
+  claim begins_with(result.0, entries) and result.0.size == size_in_log(entries)
+  claim result.1.offset == start.offset + size_in_log(entries)
+
+  var frames = List<u8>(), end = start
+  for at, entry in entries {
+    invariant begins_with(frames, entries[..at]) and frames.size == size_in_log(entries[..at])
+    invariant end.offset == start.offset + frames.size
+
+    spec earlier = frames
+    end = end.after(entry)
+    frames.extend(concat([u64(entry.size).le_bytes(), entry, end.checksum.le_bytes()]))
+    proof entry_is_added(earlier, frames, entries[..at], entry, end.checksum)
+  }
+
+  (frames, end)
 }
 
 // Makes sure that the entries which this run has read will survive a power cut. Their writer may

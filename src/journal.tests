@@ -10,10 +10,12 @@ fn create(entries: [Str]) {
   for entry in entries { add(entry) }
 }
 
-fn add(entry: Str) {
+fn add(entry: Str) { add_all([entry]) }
+
+fn add_all(added: [Str]) {
   var journal = Journal.new(io.Folder.open_to_edit("j"), seed)
   var turn = journal.take_turn((_, _) => {})
-  journal.append(edit turn, entry)
+  journal.append(edit turn, added.map(entry => copy entry.bytes))
 }
 
 fn unseen(edit journal: Journal) -> List<Text> {
@@ -75,6 +77,20 @@ test "a power cut loses no entry that was acknowledged" {
   add("three")
   expect entries() == ["one", "two", "three"]
     or (not is_acknowledged and entries() == ["one", "three"])
+}
+
+test "a power cut leaves the first few of the entries that were added together" {
+  create(["one"])
+  added: List<Text> = ["two".repeat(2000), "three".repeat(2000), "four"]
+  Disk.power_loss_after = each(0..12)
+  var is_acknowledged = true
+  add_all(added.map(entry => entry[..])) catch io.Error(_) { is_acknowledged = false }
+  Disk.restart(each(0..10))
+
+  add("five")
+  found = entries()
+  expect found == ["one"] + added[..found.size - 2] + ["five"]
+  if is_acknowledged { expect found.size == 5 }
 }
 
 test "any changed or lost byte is noticed" {

@@ -37,7 +37,9 @@ pub spec fn Plan.adds_to(self, start: Groups, lines: [Line]) -> Bool {
   @gate.groups.starts_with(start)
     and @gate.groups.release_count == start.release_count + @releases.size
     and every earlier, at in @releases {
-      at < lines.size and @gate.groups.is_sum_of(start.release_count + earlier, lines[at].selection)
+      at < lines.size
+        and lines[at].selection.record_count == start.group_of.size
+        and @gate.groups.is_sum_of(start.release_count + earlier, lines[at].selection)
     }
 }
 

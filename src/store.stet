@@ -181,8 +181,8 @@ pub fn Store.ask(edit self, text: Str) -> Answer {
   }
 
   // What's recorded is the selection that the gate allowed.
-  claim before Journal.append(_, _, entry) {
-    any Gate.decide(_, decided) returned :allowed(_) { entry == encode_release(text, decided) }
+  claim before Journal.append(_, _, entries) {
+    any Gate.decide(_, decided) returned :allowed(_) { entries == [encode_release(text, decided)] }
   }
 
   // The answer is a refusal exactly when the gate's is, and then no amount has been added up.
@@ -223,7 +223,7 @@ pub fn Store.ask(edit self, text: Str) -> Answer {
     }
     :repeat(_) => @journal.confirm(turn)
     :allowed(next) => {
-      @journal.append(edit turn, encode_release(text, selection))
+      @journal.append(edit turn, [encode_release(text, selection)])
       @gate = next
     }
   }
@@ -236,6 +236,41 @@ pub fn Store.lay_out(self, layout: tables.Layout) -> Table {
   Table.new(layout, @returns.attributes)
 }
 
+// Whether each entry gives back the records of the line at one of these places, in order.
+spec fn are_entries_for(entries: [List<u8>], wanted: Table, places: [Size]) -> Bool {
+  entries.size == places.size and every at, entry in entries {
+    entry.size <= Size.max_items()
+      and wanted.lines.get(places[at]) is some(line)
+      and selection_in(entry, line.selection.record_count) == line.selection
+  }
+}
+
+fn encode_lines(wanted: Table, places: [Size]) -> List<List<u8>> {
+  claim are_entries_for(result, wanted, places)
+
+  var entries = List<List<u8>>()
+  for done, at in places {
+    invariant are_entries_for(entries, wanted, places[..done])
+
+    line = wanted.lines[at]
+    entries.push(encode_release(wanted.layout.query_for(line), line.selection))
+  }
+
+  entries
+}
+
+proof fn plan_is_recorded(
+  start: Groups,
+  earlier: [List<u8>],
+  planned: Plan,
+  wanted: Table,
+  added: [List<u8>],
+) {
+  require are_sums_of(start, earlier), planned.adds_to(start, wanted.lines)
+  require are_entries_for(added, wanted, planned.releases)
+  claim are_sums_of(planned.gate.groups, earlier + added)
+}
+
 // Releases a table's lines in one turn. Returns each one's total, or none if it's withheld.
 pub fn Store.publish(edit self, wanted: Table, least: Int) -> List<Total?> {
   // The lines are decided and recorded in one turn, so nobody else's query comes between them.
@@ -245,27 +280,32 @@ pub fn Store.publish(edit self, wanted: Table, least: Int) -> List<Total?> {
   }
 
   claim before Journal.append(log, _, _) {
-    Journal.end_turn never called
-      and (journal.has_read_head(log.folder, log.end)
-        or journal.has_saved_head(log.folder, log.end))
+    Journal.end_turn never called and journal.has_read_head(log.folder, log.end)
   }
 
   claim before Journal.confirm(log, _) { journal.has_read_head(log.folder, log.end) }
 
-  // What's recorded is a line that the plan releases.
-  claim before Journal.append(_, _, entry) {
-    any Plan.new(_, _, _) returned planned {
-      any at, line in wanted.lines {
-        planned.releases.has(at)
-          and selection_in(entry, line.selection.record_count) == line.selection
-      }
-    }
+  // What's recorded is the lines that the plan releases, all in one write.
+  claim Journal.append.calls.size <= 1
+  claim before Journal.append(_, _, entries) {
+    any Plan.new(_, _, _) returned planned { are_entries_for(entries, wanted, planned.releases) }
   }
 
   // No release is forgotten and no return changes, even if this fails.
   claim (old @journal.entries).is_prefix_of(@journal.entries) and @returns == old @returns
 
-  // Even if it stops partway, it has given away no record and no more small lines.
+  // However few of those reach the disk, it has given away no record and no more small lines.
+  claim before Journal.append(_, _, _) {
+    any Plan.new(start, _, _) returned planned {
+      every written: Groups {
+        if planned.gate.groups.starts_with(written) {
+          not reveals_a_record(written)
+            and not exposes_small_line(start.groups, written, wanted.lines, least)
+        }
+      }
+    }
+  }
+
   claim if Journal.append called { not reveals_a_record(@gate.groups) }
   claim every Plan.new(start, _, _) returned _ {
     not exposes_small_line(start.groups, @gate.groups, wanted.lines, least)
@@ -301,23 +341,23 @@ pub fn Store.publish(edit self, wanted: Table, least: Int) -> List<Total?> {
   var turn = @take_turn()
   spec start = @gate.groups
   planned = Plan.new(@gate, wanted.lines, least)
-  for done, at in planned.releases {
-    invariant are_sums_of(@gate.groups, @journal.entries)
-    invariant @gate.groups.release_count == start.release_count + done
-    invariant planned.gate.groups.starts_with(@gate.groups)
-    invariant if done == 0 {
-      journal.has_read_head(@journal.folder, @journal.end)
-    } else {
-      journal.has_saved_head(@journal.folder, @journal.end)
+  if planned.releases.is_empty() {
+    @journal.confirm(turn)
+  } else {
+    prove every written: Groups {
+      if planned.gate.groups.starts_with(written) {
+        not reveals_a_record(written)
+          and not exposes_small_line(start, written, wanted.lines, least)
+      }
+    } by {
+      plan.fewer_sums_are_safer(start, written, planned.gate.groups, wanted.lines, least)
     }
 
-    proof plan.fewer_sums_are_safer(start, @gate.groups, planned.gate.groups, wanted.lines, least)
-    line = wanted.lines[at]
-    @journal.append(edit turn, encode_release(wanted.layout.query_for(line), line.selection))
-    @gate.recall(line.selection)
+    added = encode_lines(wanted, planned.releases)
+    proof plan_is_recorded(start, @journal.entries, planned, wanted, added)
+    @journal.append(edit turn, added)
   }
 
-  if planned.releases.is_empty() { @journal.confirm(turn) }
   @gate = take planned.gate
   @journal.end_turn(turn)
   List.filled_by(wanted.lines.size, at => if planned.is_shown[at] {

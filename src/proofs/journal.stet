@@ -22,6 +22,25 @@ proof fn entry_is_added(was: [u8], now: [u8], entries: [List<u8>], entry: [u8], 
   prove now[end..end + 8] == u64(entry.size).le_bytes()
 }
 
+proof fn entries_are_added(
+  was: [u8],
+  now: [u8],
+  entries: [List<u8>],
+  added: [List<u8>],
+  frames: [u8],
+) {
+  require begins_with(was, entries), begins_with(frames, added)
+  require now == was[..size_in_log(entries)] + frames
+  claim begins_with(now, entries + added)
+  decreases added.size
+
+  if added.is_empty() {
+    entries_are_kept(was, now, entries, size_in_log(entries))
+  } else {
+    entries_are_added(was, now, entries, added[..added.size - 1], frames)
+  }
+}
+
 proof fn entries_agree(log: [u8], a: [List<u8>], b: [List<u8>]) {
   require begins_with(log, a), begins_with(log, b)
   claim if a.size <= b.size { a.is_prefix_of(b) } else { b.is_prefix_of(a) }
