@@ -1,204 +1,211 @@
-// Exact Gauss-Jordan elimination over the released sums, one release at a time.
+// Elimination over the released sums, one release at a time.
 //
-// A row is kept as the combination of releases that makes it, and not as a number for each group,
-// because there are usually far fewer releases than groups.
+// It works modulo a prime, and only finds exact numbers for the evidence. Rarely, the prime or a
+// random draw is unlucky. Then the evidence fails its check, and it's time for `start_over`.
 import big { Integer }
 import bytes { Bytes }
 import random
-import ./evidence { Attack, Change, Derivation, Shift, add_to_each, group_share }
+import ./evidence { Attack, Change, Derivation, Shift, add_to_each }
 import ./groups { Group, Groups }
+import ./lifting
+import ./modular { Factors, Prime, Term }
 import ./selection { Selection }
 
-data Term { release: Size, weight: Integer }
+// A square part of the first `release_count` releases, from which the rest follow. It has a row
+// for each release that doesn't follow from earlier ones, and a column for a record, its pivot.
+pub type Basis {
+  factors: Factors,
+  pivots: Set<Size> = Set(),
+  row_of: List<u32?> = [],
+  pub readonly release_count: Size = 0,
+}
 
-// A combination of releases that counts the group `pivot` `share` times, and that cancels the pivot
-// of every other row. Its terms are in order of release, and their weights have no common factor.
-data Row { pivot: Size, share: Integer, terms: List<Term> }
-
-// The reduced form of the first `release_count` releases. One that follows from earlier ones adds
-// no row.
-pub type Basis { rows: List<Row>, pub readonly release_count: Size }
 pub Basis is Bytes
 
 pub type Finding = revealed(Attack) | hidden(Shift)
 
-pub fn Basis.new() -> Basis { Basis { rows: [], release_count: 0 } }
+pub fn Basis.new(prime: Prime = 2_000_000_011) -> Basis { Basis { factors: Factors.new(prime) } }
+
+// Eliminates every release again, with another prime and so with other draws.
+pub fn Basis.start_over(edit self, groups: Groups) {
+  self = Basis.new(modular.next_prime(@factors.prime))
+  @catch_up(groups)
+}
 
 // Eliminates each release that hasn't been eliminated yet.
 pub fn Basis.catch_up(edit self, groups: Groups) {
-  while @release_count < groups.release_count {
-    @eliminate(groups, @release_count)
-    @release_count += 1
-  }
-}
+  if @release_count == groups.release_count { return }
 
-fn Basis.eliminate(edit self, groups: Groups, release: Size) {
-  weights = @cancel_pivots(groups, release)
-  pivot = choose_pivot(groups, weights) else return
+  var records_in = List<List<Size>>.filled(groups.all.size, [])
+  for record, group in groups.group_of { records_in[group].push(record) }
 
-  var terms = List<Term>()
-  for at, weight in weights {
-    if not weight.is_zero() { terms.push(Term { release: at, weight }) }
-  }
-
-  added = Row.in_lowest_terms(pivot, group_share(groups.all[pivot], weights), terms)
-
-  var has_pivot = List.filled(groups.release_count, false)
-  for at in groups.all[pivot].releases { has_pivot[at] = true }
-  for edit row in @rows {
-    var overlap = Integer.from_int(0)
-    for term in row.terms {
-      if has_pivot[term.release] { overlap = overlap.add(term.weight) }
-    }
-
-    if not overlap.is_zero() { row = row.without_pivot_of(added, overlap) }
-  }
-
-  @rows.push(added)
-}
-
-// Returns a weight for each release, which together take every row's pivot out of `release`.
-fn Basis.cancel_pivots(self, groups: Groups, release: Size) -> List<Integer> {
-  Derivation { weights, divisor } =
-    @match_pivots(groups, pivot => groups.all[pivot].releases.has(release))
-  var opposite = weights.map(weight => weight.neg())
-  opposite[release] = divisor
-  opposite
-}
-
-// Returns the only formula in the rows that could give a selection's total.
-pub fn Basis.derive(self, groups: Groups, selection: Selection) -> Derivation {
-  var is_selected = List.filled(groups.all.size, false)
-  for record in selection.records { is_selected[groups.group_of[record]] = true }
-  @match_pivots(groups, pivot => is_selected[pivot])
-}
-
-// Returns the formula that counts each of these pivots once, and cancels the others.
-fn Basis.match_pivots(self, groups: Groups, is_counted: fn(Size) -> Bool) -> Derivation {
-  divisor = @common_share(row => is_counted(row.pivot))
-  var weights = List.filled(groups.release_count, Integer.from_int(0))
-  for row in @rows {
-    if not is_counted(row.pivot) { continue }
-    factor = divide_exactly(divisor, row.share)
-    for term in row.terms {
-      weights[term.release] = weights[term.release].add(term.weight.mul(factor))
-    }
-  }
-
-  Derivation { weights, divisor }
-}
-
-// Returns a group that these weights don't cancel. One in the fewest releases keeps the rows short.
-fn choose_pivot(groups: Groups, weights: [Integer]) -> Size? {
-  var best: Size? = none
+  var groups_in = List<List<u32>>.filled(groups.release_count - @release_count, [])
   for at, group in groups.all {
-    if best is some(other) and groups.all[other].releases.size <= group.releases.size { continue }
-    if not group_share(group, weights).is_zero() { best = at }
-  }
-
-  best
-}
-
-// Returns this row less a multiple of `other`, whose pivot it counts `overlap` times.
-fn Row.without_pivot_of(self, other: Row, overlap: Integer) -> Row {
-  factor = overlap.neg()
-  var terms = List<Term>(), next = 0
-  for term in @terms {
-    while next < other.terms.size and other.terms[next].release < term.release {
-      terms.push(other.terms[next].times(factor))
-      next += 1
+    for release in group.releases {
+      if release >= @release_count { groups_in[release - @release_count].push(u32(at)) }
     }
+  }
 
-    var merged = term.times(other.share)
-    if next < other.terms.size and other.terms[next].release == term.release {
-      merged.weight = merged.weight.add(other.terms[next].weight.mul(factor))
-      next += 1
+  for parts in groups_in {
+    @eliminate(groups, parts.flat_map(group => records_in[group]))
+  }
+}
+
+// Eliminates the next release, which is the sum of these records. `groups` needn't have it yet.
+pub fn Basis.eliminate(edit self, groups: Groups, records: [Size]) {
+  row = @pivots_among(records)
+  weights = @by_release(modular.spread(@factors.weigh_rows(row), @pivots.size), 0)
+  (pivot, excess) = choose_pivot(groups, records, group => weigh(group, weights) % @factors.prime)
+    else return @pass_over()
+
+  var column = List<Term>()
+  for release in groups.all[groups.group_of[pivot]].releases {
+    if release < @release_count and @row_of[release] is some(at) {
+      column.push(Term { at, value: 1 })
     }
-
-    if not merged.weight.is_zero() { terms.push(merged) }
   }
 
-  for term in other.terms[next..] { terms.push(term.times(factor)) }
-  Row.in_lowest_terms(@pivot, @share.mul(other.share), terms)
+  @factors.grow(row, column, excess.floor_mod(@factors.prime))
+  @row_of.push(u32(@pivots.size))
+  @pivots.add(pivot)
+  @release_count += 1
 }
 
-fn Term.times(self, factor: Integer) -> Term {
-  Term { release: @release, weight: @weight.mul(factor) }
+// Takes note of a release that follows from the earlier ones.
+pub fn Basis.pass_over(edit self) {
+  @row_of.push(none)
+  @release_count += 1
 }
 
-// Without this, the numbers would double in length at each release.
-fn Row.in_lowest_terms(pivot: Size, take share: Integer, take terms: List<Term>) -> Row {
-  var divisor = copy share
-  for term in terms {
-    divisor = gcd(divisor, term.weight)
-    if divisor.to_int() == 1 { return Row { pivot, share, terms } }
+// Returns a record that the sum of `records` counts more or less than its group's `share`, and by
+// how much. One in the fewest releases keeps the factors sparse.
+fn choose_pivot(groups: Groups, records: [Size], share: fn(Group) -> Int) -> (Size, Int)? {
+  var selected = List<u32>.filled(groups.all.size, 0)
+  var best: (Size, Int)? = none, fewest = Int.max_value()
+  for record in records {
+    at = groups.group_of[record]
+    selected[at] += 1
+    if selected[at] > 1 or groups.all[at].releases.size >= fewest { continue }
+
+    excess = 1 - share(groups.all[at])
+    if excess != 0 {
+      (best, fewest) = ((record, excess), groups.all[at].releases.size)
+    }
   }
 
-  for edit term in terms { term.weight = divide_exactly(term.weight, divisor) }
-  Row { pivot, share: divide_exactly(share, divisor), terms }
+  if best is not none { return best }
+
+  var outside: Size? = none
+  for at, group in groups.all {
+    if selected[at] < group.size and group.releases.size < fewest and share(group) != 0 {
+      (outside, fewest) = (at, group.releases.size)
+    }
+  }
+
+  // One from either end would be in the very next line of a table over sorted returns.
+  group = try outside
+  inside = Set.of(records.filter(record => groups.group_of[record] == group))
+  var others = List<Size>()
+  for record, at in groups.group_of {
+    if at == group and not inside.has(record) { others.push(record) }
+  }
+
+  (others[others.size / 2], -share(groups.all[group]))
 }
 
-// Finds out whether the releases reveal a record.
-//
-// It changes the totals of the groups that aren't pivots at random, and the pivots' to make up for
-// that. A lone record that then stays put is either fixed by its row, or unlucky in the draw. The
-// draws only affect how long this takes.
-pub fn Basis.examine(self, groups: Groups, largest_change: u32 = u32.max_value()) -> Finding {
+// Adds up the weights of a group's releases. Those that come after the last weight have none.
+fn weigh(group: Group, weights: [u32]) -> Int {
+  group.releases.sum(release => if release < weights.size { Int(weights[release]) } else { 0 })
+}
+
+fn Basis.pivots_among(self, records: [Size]) -> List<Term> {
+  records.filter_map(record => @pivots.position(record).map(at => Term { at: u32(at), value: 1 }))
+}
+
+fn Basis.by_release<T: Copy>(self, by_row: [T], zero: T) -> List<T> {
+  @row_of.map(row => if row is some(at) { by_row[at] } else { zero })
+}
+
+// Guesses whether the releases reveal a record, which is so if a random shift leaves a lone one
+// put.
+pub fn Basis.examine(self, groups: Groups) -> Finding {
   require @release_count == groups.release_count
 
-  var rng = random.new(groups.release_count)
-  loop {
-    shift = @draw_shift(groups, edit rng, largest_change)
-    row = @rows.first_where(row => groups.all[row.pivot].size == 1 and not shift.moves(row.pivot))
-      else return :hidden(shift)
-
-    attack = row.attack(groups)
-    if attack.works(groups) { return :revealed(attack) }
+  shift = @draw_shift(groups)
+  for record in @pivots {
+    group = groups.group_of[record]
+    if groups.all[group].size == 1 and not shift.moves(group) {
+      return :revealed(@attack(groups, record))
+    }
   }
+
+  :hidden(shift)
 }
 
-// Returns a shift that keeps every sum, with random changes to the groups that aren't pivots.
-pub fn Basis.draw_shift(self, groups: Groups, edit rng: random.Rng, largest_change: u32) -> Shift {
-  draws = List.filled_by(groups.all.size, _ => u32(1 + rng.below(largest_change)))
+// Returns a shift with random changes to the groups that have no pivot, which the others make up
+// for.
+pub fn Basis.draw_shift(self, groups: Groups) -> Shift {
+  var rng = random.new(@factors.prime + @release_count)
+  var draws = List.filled_by(groups.all.size, _ => u32(1 + rng.below(@factors.prime)))
+  for record in @pivots { draws[groups.group_of[record]] = 0 }
+
   var drifts = List<Int>.filled(groups.release_count, 0)
   for at, group in groups.all { add_to_each(edit drifts, group.releases, draws[at]) }
 
-  scale = @common_share(_ => true)
+  amends = lifting.solve(
+    @by_row(drifts).map(drift => -drift),
+    @factors.prime,
+    amounts => @sum_pivots(groups, amounts),
+    target => @factors.weigh_columns(target),
+  )
+
   var changes = draws.map(draw => Change.scaled(draw))
-  for row in @rows {
-    var wanted = row.share.mul_int(draws[row.pivot])
-    for term in row.terms {
-      wanted = wanted.sub(term.weight.mul_int(drifts[term.release]))
-    }
-
-    changes[row.pivot] = :exact(wanted.mul(divide_exactly(scale, row.share)))
-  }
-
-  Shift { scale, changes }
-}
-
-fn Row.attack(self, groups: Groups) -> Attack {
-  var weights = List.filled(groups.release_count, Integer.from_int(0))
-  for term in @terms { weights[term.release] = term.weight }
-  Attack { record: groups.group_of.find(@pivot) else panic("no group is empty"), weights }
-}
-
-// Returns the least common multiple of some rows' shares.
-fn Basis.common_share(self, is_included: fn(Row) -> Bool) -> Integer {
-  var multiple = Integer.from_int(1)
-  for row in @rows {
-    if is_included(row) {
-      multiple = multiple.mul(divide_exactly(row.share.abs(), gcd(multiple, row.share)))
+  for at, amount in take amends.numerators {
+    if not amount.is_zero() {
+      changes[groups.group_of[@pivots.key_at(at)]] = :exact(amount)
     }
   }
 
-  multiple
+  Shift { scale: take amends.denominator, changes }
 }
 
-fn gcd(a: Integer, b: Integer) -> Integer { a.magnitude.gcd(b.magnitude).to_integer() }
+// Returns each row's sum, if the pivots had these amounts and the other records had none.
+fn Basis.sum_pivots(self, groups: Groups, amounts: [u32]) -> List<Int> {
+  var sums = List<Int>.filled(groups.release_count, 0)
+  for at, amount in amounts {
+    add_to_each(edit sums, groups.all[groups.group_of[@pivots.key_at(at)]].releases, amount)
+  }
 
-fn divide_exactly(number: Integer, divisor: Integer) -> Integer {
-  division = number.div_rem_truncated(divisor) else panic("no share or common factor is 0")
-  if not division.remainder.is_zero() { panic("a factor divides its multiple") }
-  take division.quotient
+  @by_row(sums)
+}
+
+fn Basis.by_row(self, by_release: [Int]) -> List<Int> {
+  var kept = List<Int>()
+  for release, row in @row_of {
+    if row is not none { kept.push(by_release[release]) }
+  }
+
+  kept
+}
+
+// Returns the only formula in the rows that could give the total of these records.
+pub fn Basis.derive(self, groups: Groups, records: [Size]) -> Derivation {
+  formula = lifting.solve(
+    modular.spread(@pivots_among(records), @pivots.size).map(times => Int(times)),
+    @factors.prime,
+    by_row => {
+      weights = @by_release(by_row, 0)
+      @pivots.map(record => weigh(groups.all[groups.group_of[record]], weights))
+    },
+    target => @factors.weigh_rows(target),
+  )
+
+  Derivation {
+    weights: @by_release(formula.numerators, Integer.from_int(0)),
+    divisor: formula.denominator,
+  }
+}
+
+pub fn Basis.attack(self, groups: Groups, record: Size) -> Attack {
+  Attack { record, weights: @derive(groups, [record]).weights }
 }

@@ -1,24 +1,19 @@
 import ./plain
 import ./selection { Selection }
 
-fn is_revealed(
-  rows: [List<Bool>],
-  record_count: Size,
-  largest_change: u32 = u32.max_value(),
-) -> Bool {
-  var groups = Groups.new(record_count), basis = Basis.new()
+fn is_revealed(rows: [List<Bool>], record_count: Size, take basis: Basis = Basis.new()) -> Bool {
+  var groups = Groups.new(record_count)
   for row in rows { groups.add(Selection.of(row)) }
   basis.catch_up(groups)
 
-  match basis.examine(groups, largest_change) {
-    :revealed(attack) => {
-      expect attack.works(groups)
-      true
+  loop {
+    match basis.examine(groups) {
+      :revealed(attack) if attack.works(groups) => return true
+      :hidden(shift) if shift.hides_every_record(groups) => return false
+      else => expect basis.factors.prime < 1000  // Only a small prime is likely to be unlucky.
     }
-    :hidden(shift) => {
-      expect shift.hides_every_record(groups)
-      false
-    }
+
+    basis.start_over(groups)
   }
 }
 
@@ -39,24 +34,24 @@ test "a ring of pairs reveals its records only if it's odd, and then it takes ha
   expect reveals(["11000", "01100", "00110", "00011", "10001"])
 }
 
-// With small changes, many draws are unlucky.
+// Small primes are often unlucky, and so are their draws.
 test "matches plain elimination, however the draws fall" (rows: List<[Bool; 7]>) {
   sums = rows.first_items(9).map(row => copy row[..])
-  expect is_revealed(sums, 7, each(8, u32.max_value())) == plain.reveals_a_record(sums, 7)
+  expect is_revealed(sums, 7, each(Basis.new(2), Basis.new())) == plain.reveals_a_record(sums, 7)
 }
 
 test "numbers that outgrow 64 bits stay exact" {
-  var rng = random.new(1), groups = Groups.new(56), basis = Basis.new()
-  for _ in 0..55 {
-    groups.add(Selection.of(List.filled_by(56, _ => rng.chance(0.5))))
+  var rng = random.new(1), groups = Groups.new(64), basis = Basis.new()
+  for _ in 0..63 {
+    groups.add(Selection.of(List.filled_by(64, _ => rng.chance(0.5))))
   }
 
   basis.catch_up(groups)
-  expect basis.rows.any(row => row.share.magnitude.bit_length() > 64)
+  expect basis.draw_shift(groups).scale.magnitude.bit_length() > 64
   expect basis.examine(groups) is :hidden(shift) and shift.hides_every_record(groups)
 
   // With as many independent sums as records, every amount follows.
-  groups.add(Selection.of(List.filled(56, true)))
+  groups.add(Selection.of(List.filled(64, true)))
   basis.catch_up(groups)
   expect basis.examine(groups) is :revealed(attack) and attack.works(groups)
 }

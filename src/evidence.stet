@@ -197,6 +197,7 @@ pub fn add_to_each(edit totals: [Int], releases: [Int], amount: u32) {
     total == (old totals)[release] + amount * releases.count_of(release)
   }
 
+  if amount == 0 { return }
   for release in releases { totals[release] += amount }
 }
 

@@ -1,5 +1,4 @@
 // Decides whether the sum of a selection may be released. It's never given an amount.
-import random
 import ./elimination { Basis }
 import ./evidence { reveals_a_record, reveals_total }
 import ./groups { Groups }
@@ -57,42 +56,42 @@ pub fn Gate.decide(self, selection: Selection) -> Decision uses nothing {
   if @groups.find_release(selection) is some(release) { return :repeat(release) }
 
   var next = copy self
-  next.recall(selection)
   next.catch_up()
-  match next.basis.examine(next.groups) {
-    :hidden(shift) if shift.hides_every_record(next.groups) => :allowed(next)
-    :revealed(attack) if attack.works(next.groups) => :refused(proof_only(next.groups))
-    else => panic("the elimination gave false evidence")
+  next.recall(selection)
+  next.basis.eliminate(next.groups, selection.records)
+  loop {
+    invariant next.groups.follows(@groups, selection)
+
+    match next.basis.examine(next.groups) {
+      :hidden(shift) if shift.hides_every_record(next.groups) => return :allowed(next)
+      :revealed(attack) if attack.works(next.groups) => return :refused(proof_only(next.groups))
+      else => next.basis.start_over(next.groups)
+    }
   }
 }
 
 // Returns whether each of these selections' totals can be worked out from the releases. One shift
-// nearly always settles all of those that can't, and the draws only affect how long this takes.
-pub fn Gate.reveals_totals(
-  self,
-  selections: [Selection],
-  largest_change: u32 = u32.max_value(),
-) -> List<Bool> uses nothing {
+// nearly always settles all of those that can't.
+pub fn Gate.reveals_totals(edit self, selections: [Selection]) -> List<Bool> uses nothing {
   require @basis.release_count == @groups.release_count
-  claim result.size == selections.size
+  claim @groups == old @groups and result.size == selections.size
   claim every at, is_revealed in result { is_revealed == reveals_total(@groups, selections[at]) }
 
   var are_revealed = List<Bool>()
-  var rng = random.new(@groups.release_count)
   while are_revealed.size < selections.size {
     invariant are_revealed.size <= selections.size and every at, is_revealed in are_revealed {
       is_revealed == reveals_total(@groups, selections[at])
     }
 
-    shift = @basis.draw_shift(@groups, edit rng, largest_change)
-    if not shift.keeps_every_sum(@groups) { panic("the elimination gave false evidence") }
-
+    shift = @basis.draw_shift(@groups)
+    is_sound = shift.keeps_every_sum(@groups)
     while selections.get(are_revealed.size) is some(selection) {
-      if shift.hides_total(@groups, selection) {
+      if is_sound and shift.hides_total(@groups, selection) {
         are_revealed.push(false)
-      } else if @basis.derive(@groups, selection).works(@groups, selection) {
+      } else if @basis.derive(@groups, selection.records).works(@groups, selection) {
         are_revealed.push(true)
       } else {
+        @basis.start_over(@groups)
         break
       }
     }

@@ -31,6 +31,14 @@ test "a tracker, which pads its target with other records, is refused" {
   expect admitted(["111111", "111000", "100111"]) == [true, true, false]
 }
 
+test "a sum that seems to add nothing, modulo the prime, is still refused" {
+  var gate = Gate.new(3)
+  gate.resume(Basis.new(2))
+  gate.recall(Selection.of([true, true, false]))
+  gate.recall(Selection.of([false, true, true]))
+  expect not gate.admits([true, false, true])
+}
+
 test "a refusal and a repeat leave the gate as it was" {
   var gate = Gate.new(3)
   expect gate.admits([true, true, false])
@@ -43,6 +51,7 @@ test "a refusal and a repeat leave the gate as it was" {
 test "matches a plain model over a run of queries" (queries: List<[Bool; 8]>) {
   record_count = each(3, 5, 8)
   var gate = Gate.new(record_count), released = List<List<Bool>>()
+  gate.resume(each(Basis.new(2), Basis.new()))
   for query in queries.first_items(16) {
     sum = copy query[..record_count]
     is_safe = not plain.reveals_a_record(released + [sum], record_count)
@@ -51,14 +60,15 @@ test "matches a plain model over a run of queries" (queries: List<[Bool; 8]>) {
   }
 }
 
-// With small changes, many draws are unlucky.
+// Small primes are often unlucky, and so are their draws.
 test "knows which totals can be worked out, however the draws fall" (rows: List<[Bool; 6]>) {
   sums = rows.first_items(6).map(row => copy row[..])
   var gate = Gate.new(6)
   for sum in sums { gate.recall(Selection.of(sum)) }
+  gate.resume(each(Basis.new(2), Basis.new()))
   gate.catch_up()
 
   totals = List.filled_by(64, bits => List.filled_by(6, record => (bits >> record) & 1 == 1))
-  expect gate.reveals_totals(totals.map(total => Selection.of(total)), each(3, u32.max_value()))
+  expect gate.reveals_totals(totals.map(total => Selection.of(total)))
     == totals.map(total => plain.reveals_total(sums, total))
 }

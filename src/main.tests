@@ -1,4 +1,5 @@
 // These tests run the real main on a simulated machine.
+import codec
 import file_details
 import sim
 import tasks
@@ -146,6 +147,20 @@ test "a damaged or missing checkpoint is made again" with scenarios {
     expect ask("all") == answer("3123.75")
     sound = read_file_bytes("s/checkpoint")
     damage.apply("s/checkpoint")
+
+    expect ask("firm != Elm") == refusal
+    expect read_file_bytes("s/checkpoint") == sound
+  })
+}
+
+test "a checkpoint in the earlier format, of whole numbers, is made again" with scenarios {
+  earlier = codec.from_hex(
+    "82580eda2382af99fcf9a103f155e7ae56d2413100a10248be19ce004131018287ab02c71fa0adf875fc690e27181f0f25478f23154ab4"
+  )
+  with_store(() => {
+    expect ask("all") == answer("3123.75")
+    sound = read_file_bytes("s/checkpoint")
+    write_file("s/checkpoint", earlier else panic("it's hex"))
 
     expect ask("firm != Elm") == refusal
     expect read_file_bytes("s/checkpoint") == sound
@@ -1246,7 +1261,7 @@ test "no option takes a second value, however it's spelled" with scenarios {
     for command in commands {
       for option in options_with_values(command) {
         expect_mistake("{command} {option}{first} {option}{second}", "{option} was given twice")
-        _ = tried.add(option)
+        tried.add(option)
       }
     }
 

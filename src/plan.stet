@@ -99,7 +99,8 @@ pub fn Plan.new(gate: Gate, lines: [Line], least: Int) -> Plan uses nothing {
     match plan.gate.decide(selection) {
       :refused(_) => continue
       :repeat(_) => {}
-      :allowed(next) => {
+      :allowed(allowed) => {
+        var next = copy allowed
         if next.reveals_totals(secrets).has(true) { continue }
         plan.gate = next
         plan.releases.push(at)
@@ -113,7 +114,7 @@ pub fn Plan.new(gate: Gate, lines: [Line], least: Int) -> Plan uses nothing {
 }
 
 // Returns the records of each small line whose total can't be worked out yet.
-fn find_secrets(gate: Gate, lines: [Line], least: Int) -> List<Selection> {
+fn find_secrets(take gate: Gate, lines: [Line], least: Int) -> List<Selection> {
   claim every secret in result {
     secret.records.size < least
       and not reveals_total(gate.groups, secret)
