@@ -26,9 +26,11 @@ pub type Finding = revealed(Attack) | hidden(Shift)
 
 pub fn Basis.new(prime: Prime = 2_000_000_011) -> Basis { Basis { factors: Factors.new(prime) } }
 
+pub fn Basis.prime(self) -> Prime { @factors.prime }
+
 // Eliminates every release again, with another prime and so with other draws.
 pub fn Basis.start_over(edit self, groups: Groups) {
-  self = Basis.new(modular.next_prime(@factors.prime))
+  self = Basis.new(modular.next_prime(@prime()))
   @catch_up(groups)
 }
 
@@ -55,7 +57,7 @@ pub fn Basis.catch_up(edit self, groups: Groups) {
 pub fn Basis.eliminate(edit self, groups: Groups, records: [Size]) {
   row = @pivots_among(records)
   weights = @by_release(modular.spread(@factors.weigh_rows(row), @pivots.size), 0)
-  (pivot, excess) = choose_pivot(groups, records, group => weigh(group, weights) % @factors.prime)
+  (pivot, excess) = choose_pivot(groups, records, group => weigh(group, weights) % @prime())
     else return @pass_over()
 
   var column = List<Term>()
@@ -65,7 +67,7 @@ pub fn Basis.eliminate(edit self, groups: Groups, records: [Size]) {
     }
   }
 
-  @factors.grow(row, column, excess.floor_mod(@factors.prime))
+  @factors.grow(row, column, excess.floor_mod(@prime()))
   @row_of.push(u32(@pivots.size))
   @pivots.add(pivot)
   @release_count += 1
@@ -75,6 +77,16 @@ pub fn Basis.eliminate(edit self, groups: Groups, records: [Size]) {
 pub fn Basis.pass_over(edit self) {
   @row_of.push(none)
   @release_count += 1
+}
+
+// Undoes the last `eliminate` or `pass_over`.
+pub fn Basis.take_back(edit self) {
+  if @row_of.remove(@release_count - 1) is some(row) {
+    @factors.shrink()
+    @pivots.swap_remove(@pivots.key_at(row))
+  }
+
+  @release_count -= 1
 }
 
 // Returns a record that the sum of `records` counts more or less than its group's `share`, and by
@@ -145,16 +157,13 @@ pub fn Basis.examine(self, groups: Groups) -> Finding {
 // Returns a shift with random changes to the groups that have no pivot, which the others make up
 // for.
 pub fn Basis.draw_shift(self, groups: Groups) -> Shift {
-  var rng = random.new(@factors.prime + @release_count)
-  var draws = List.filled_by(groups.all.size, _ => u32(1 + rng.below(@factors.prime)))
+  var rng = random.new(@prime() + @release_count)
+  var draws = List.filled_by(groups.all.size, _ => u32(1 + rng.below(@prime())))
   for record in @pivots { draws[groups.group_of[record]] = 0 }
 
-  var drifts = List<Int>.filled(groups.release_count, 0)
-  for at, group in groups.all { add_to_each(edit drifts, group.releases, draws[at]) }
-
   amends = lifting.solve(
-    @by_row(drifts).map(drift => -drift),
-    @factors.prime,
+    @shortfalls(groups, draws),
+    @prime(),
     amounts => @sum_pivots(groups, amounts),
     target => @factors.weigh_columns(target),
   )
@@ -167,6 +176,13 @@ pub fn Basis.draw_shift(self, groups: Groups) -> Shift {
   }
 
   Shift { scale: take amends.denominator, changes }
+}
+
+// Returns what would bring back each row's sum, after these changes to the groups' totals.
+fn Basis.shortfalls(self, groups: Groups, changes: [u32]) -> List<Int> {
+  var drifts = List<Int>.filled(groups.release_count, 0)
+  for at, group in groups.all { add_to_each(edit drifts, group.releases, changes[at]) }
+  @by_row(drifts).map(drift => -drift)
 }
 
 // Returns each row's sum, if the pivots had these amounts and the other records had none.
@@ -192,7 +208,7 @@ fn Basis.by_row(self, by_release: [Int]) -> List<Int> {
 pub fn Basis.derive(self, groups: Groups, records: [Size]) -> Derivation {
   formula = lifting.solve(
     modular.spread(@pivots_among(records), @pivots.size).map(times => Int(times)),
-    @factors.prime,
+    @prime(),
     by_row => {
       weights = @by_release(by_row, 0)
       @pivots.map(record => weigh(groups.all[groups.group_of[record]], weights))
@@ -208,4 +224,28 @@ pub fn Basis.derive(self, groups: Groups, records: [Size]) -> Derivation {
 
 pub fn Basis.attack(self, groups: Groups, record: Size) -> Attack {
   Attack { record, weights: @derive(groups, [record]).weights }
+}
+
+// Returns a random change to each record's amount that keeps every sum, modulo the prime.
+pub fn Basis.draw_changes(self, groups: Groups) -> List<u32> {
+  var rng = random.new(@prime() + @release_count)
+  var changes = List.filled_by(groups.group_of.size, _ => u32(1 + rng.below(@prime() - 1)))
+  for record in @pivots { changes[record] = 0 }
+
+  var by_group = List<Int>.filled(groups.all.size, 0)
+  for record, group in groups.group_of { by_group[group] += changes[record] }
+
+  shortfalls = @shortfalls(groups, by_group.map(change => u32(change % @prime())))
+  for term in @factors.weigh_columns(modular.remainders(shortfalls, @prime())) {
+    changes[@pivots.key_at(term.at)] = term.value
+  }
+
+  changes
+}
+
+// Returns changes to a few records' amounts that add `drift` to the last row's sum, and keep the
+// other sums, modulo the prime.
+pub fn Basis.move_last_sum(self, drift: Int) -> List<Term> {
+  @factors.weigh_columns([Term { at: u32(@pivots.size - 1), value: u32(drift) }])
+    .map(term => Term { at: u32(@pivots.key_at(term.at)), value: term.value })
 }

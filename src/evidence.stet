@@ -121,7 +121,7 @@ pub type Change = scaled(u32) | exact(Integer)
 
 pub fn Shift.hides_every_record(self, groups: Groups) -> Bool {
   require @changes.size == groups.all.size
-  claim if result { not reveals_a_record(groups) }
+  claim if result { not reveals_a_record(groups) and @changes_no_sum(groups) }
 
   if any at, group in groups.all { group.size == 1 and not @moves(at) } { return false }
   if not @keeps_every_sum(groups) { return false }

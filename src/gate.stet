@@ -1,7 +1,9 @@
 // Decides whether the sum of a selection may be released. It's never given an amount.
 import ./elimination { Basis }
 import ./evidence { reveals_a_record, reveals_total }
+import ./forecast { Forecast, Suspect }
 import ./groups { Groups }
+import ./modular { Term }
 import ./selection { Selection }
 
 // `groups` is what has been released. `basis` is worked out from it, and may lag behind.
@@ -11,6 +13,8 @@ pub type Decision =
   | repeat(release: Size)       // This very sum is out already.
   | allowed(next: Gate)         // The gate to use once the release has been recorded.
   | refused(ProofOnly<Groups>)  // What would have been out.
+
+pub type Trial = kept | harmful(ProofOnly<Groups>)
 
 pub fn Gate.new(record_count: Size) -> Gate {
   require record_count > 0
@@ -35,6 +39,9 @@ pub fn Gate.resume(edit self, take basis: Basis) {
 
 // Eliminates the recalled releases now, so that each decision doesn't have to.
 pub fn Gate.catch_up(edit self) { @basis.catch_up(@groups) }
+
+// Eliminates them again, after bad luck.
+pub fn Gate.start_over(edit self) { @basis.start_over(@groups) }
 
 pub fn Gate.decide(self, selection: Selection) -> Decision uses nothing {
   require selection.record_count == @groups.group_of.size
@@ -88,6 +95,9 @@ pub fn Gate.reveals_totals(edit self, selections: [Selection]) -> List<Bool> use
     while selections.get(are_revealed.size) is some(selection) {
       if is_sound and shift.hides_total(@groups, selection) {
         are_revealed.push(false)
+      } else if @groups.find_release(selection) is some(release) {
+        proof evidence.release_is_revealed(@groups, release, selection)
+        are_revealed.push(true)
       } else if @basis.derive(@groups, selection.records).works(@groups, selection) {
         are_revealed.push(true)
       } else {
@@ -98,6 +108,67 @@ pub fn Gate.reveals_totals(edit self, selections: [Selection]) -> List<Bool> use
   }
 
   are_revealed
+}
+
+// Takes note of a release, unless the forecast leads to evidence that it would reveal a record or a
+// secret. A forecast may miss one, so nothing can be released until `hides_all` has passed.
+pub fn Gate.try_release(
+  edit self,
+  edit forecast: Forecast,
+  selection: Selection,
+  secrets: [Selection],
+) -> Trial uses nothing {
+  require selection.record_count == @groups.group_of.size,
+    @basis.release_count == @groups.release_count
+  claim if result is :kept { @groups.follows(old @groups, selection) }
+  claim if result is :harmful(groups) {
+    @groups == old @groups
+      and groups.follows(@groups, selection)
+      and (reveals_a_record(groups) or any secret in secrets { reveals_total(groups, secret) })
+  }
+
+  drift = forecast.drift(selection.records)
+  var cuts = List<Term>()
+  if drift == 0 {
+    @basis.pass_over()
+  } else {
+    @basis.eliminate(@groups, selection.records)
+    cuts = @basis.move_last_sum(drift)
+  }
+
+  if forecast.suspect(cuts) is some(suspect) {
+    var next = copy @groups
+    next.add(selection)
+    if is_confirmed(suspect, next, @basis, secrets) {
+      @basis.take_back()
+      return :harmful(proof_only(next))
+    }
+  }
+
+  forecast.apply(cuts)
+  @groups.add(selection)
+  :kept
+}
+
+fn is_confirmed(suspect: Suspect, groups: Groups, basis: Basis, secrets: [Selection]) -> Bool {
+  claim if result {
+    reveals_a_record(groups) or any secret in secrets { reveals_total(groups, secret) }
+  }
+
+  match suspect {
+    :record(record) => basis.attack(groups, record).works(groups)
+    :secret(at) => basis.derive(groups, secrets[at].records).works(groups, secrets[at])
+  }
+}
+
+// Returns whether one shift shows that the releases reveal no record, and none of these totals.
+pub fn Gate.hides_all(self, secrets: [Selection]) -> Bool uses nothing {
+  claim if result {
+    not reveals_a_record(@groups) and every secret in secrets { not reveals_total(@groups, secret) }
+  }
+
+  shift = @basis.draw_shift(@groups)
+  shift.hides_every_record(@groups) and secrets.all(secret => shift.hides_total(@groups, secret))
 }
 
 // A refusal depends only on which records are selected, now and in the earlier releases. So a false

@@ -1,5 +1,6 @@
 // Decides which of a table's lines to show. It's never given an amount, and releases nothing.
 import ./evidence { reveals_a_record, reveals_total }
+import ./forecast { Forecast }
 import ./gate { Gate }
 import ./groups { Groups }
 import ./selection { Selection }
@@ -67,18 +68,39 @@ pub fn Plan.new(gate: Gate, lines: [Line], least: Int) -> Plan uses nothing {
       or was_harmful(line.selection, gate.groups, result.gate.groups, lines, least)
   }
 
-  secrets = find_secrets(gate, lines, least)
+  var start = copy gate
+  secrets = find_secrets(edit start, lines, least)
+  loop {
+    invariant start.groups == gate.groups
+
+    // If all of the releases together give nothing away, then none did when it was decided.
+    plan = Plan.draft(start, lines, least, secrets)
+    if plan.releases.is_empty() or plan.gate.hides_all(secrets) { return plan }
+    start.start_over()
+  }
+}
+
+// Shows each line unless there's evidence against it. With bad luck, it may show too many.
+fn Plan.draft(gate: Gate, lines: [Line], least: Int, secrets: [Selection]) -> Plan {
+  proved require are_secrets(secrets, gate.groups, lines, least)
+  claim result.is_shown.size == lines.size and result.adds_to(gate.groups, lines)
+  claim if result.releases.is_empty() { result.gate.groups == gate.groups }
+  claim every at in result.releases { result.is_shown[at] }
+  claim every at, line in lines {
+    if result.is_shown[at] {
+      line.selection.records.size >= least and result.gate.groups.has_sum_of(line.selection)
+    } else {
+      line.selection.records.size < max(least, 2)
+        or was_harmful(line.selection, gate.groups, result.gate.groups, lines, least)
+    }
+  }
+
   var plan = Plan { is_shown: List.filled(lines.size, false), releases: [], gate }
+  var forecast = Forecast.new(gate.groups, gate.basis, secrets)
   order = deciding_order(lines)
   for done, at in order {
     invariant plan.is_shown.size == lines.size and plan.adds_to(gate.groups, lines)
-
-    // Nothing has been given away so far, since each release is checked with all the earlier ones.
-    invariant plan.releases.is_empty() or not reveals_a_record(plan.gate.groups)
-
-    // That goes for small lines too, since each release is checked against all of the secrets.
-    invariant not exposes_small_line(gate.groups, plan.gate.groups, lines, least)
-
+    invariant if plan.releases.is_empty() { plan.gate.groups == gate.groups }
     invariant every each, line in lines {
       if plan.is_shown[each] {
         line.selection.records.size >= least and plan.gate.groups.has_sum_of(line.selection)
@@ -96,15 +118,9 @@ pub fn Plan.new(gate: Gate, lines: [Line], least: Int) -> Plan uses nothing {
     // The gate would refuse a lone record too, but a table may have millions of those.
     if selection.records.size < least or selection.records.size == 1 { continue }
 
-    match plan.gate.decide(selection) {
-      :refused(_) => continue
-      :repeat(_) => {}
-      :allowed(allowed) => {
-        var next = copy allowed
-        if next.reveals_totals(secrets).has(true) { continue }
-        plan.gate = next
-        plan.releases.push(at)
-      }
+    if plan.gate.groups.find_release(selection) is none {
+      if plan.gate.try_release(edit forecast, selection, secrets) is :harmful(_) { continue }
+      plan.releases.push(at)
     }
 
     plan.is_shown[at] = true
@@ -113,14 +129,17 @@ pub fn Plan.new(gate: Gate, lines: [Line], least: Int) -> Plan uses nothing {
   plan
 }
 
-// Returns the records of each small line whose total can't be worked out yet.
-fn find_secrets(take gate: Gate, lines: [Line], least: Int) -> List<Selection> {
-  claim every secret in result {
+// Whether each of these is a small line's records, whose total can't be worked out yet.
+spec fn are_secrets(secrets: [Selection], groups: Groups, lines: [Line], least: Int) -> Bool {
+  every secret in secrets {
     secret.records.size < least
-      and not reveals_total(gate.groups, secret)
+      and not reveals_total(groups, secret)
       and any line in lines { line.selection == secret }
   }
+}
 
+fn find_secrets(edit gate: Gate, lines: [Line], least: Int) -> List<Selection> {
+  claim gate.groups == old gate.groups and are_secrets(result, gate.groups, lines, least)
   claim every line in lines {
     line.selection.records.size >= least
       or reveals_total(gate.groups, line.selection)

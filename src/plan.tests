@@ -1,3 +1,4 @@
+import ./elimination { Basis }
 import ./plain
 
 type Flags = [Bool; 8]
@@ -45,6 +46,30 @@ test "a plan gives nothing away, and would if it showed any other line that isn'
       == (not small.has(line.flags()) and not gives_away(later + [line.flags()], secrets))
     if plan.is_shown[at] { expect later.has(line.flags()) }
   }
+}
+
+// Small primes are often unlucky. This history may reveal a record, as no real one does.
+test "luck changes no plan, whatever the history" (
+  queries: List<Flags>,
+  drawn: List<(Flags, [Bool; 2])>,
+) {
+  earlier = queries.first_items(3).map(query => copy query[..])
+  (lines, least) = (lines_of(drawn), each(1, 3, 4))
+  var gate = gate_after(earlier)
+  gate.resume(each(Basis.new(2), Basis.new(11), Basis.new()))
+  gate.catch_up()
+
+  small = lines.map(line => line.flags()).filter(flags => flags.count(flag => flag) < least)
+  secrets = small.filter(flags => not plain.reveals_total(earlier, flags))
+  var sums = copy earlier, releases = List<Size>()
+  for at in deciding_order(lines) {
+    sum = lines[at].flags()
+    if small.has(sum) or sums.has(sum) or gives_away(sums + [sum], secrets) { continue }
+    sums.push(sum)
+    releases.push(at)
+  }
+
+  expect Plan.new(gate, lines, least).releases == releases
 }
 
 fn gives_away(sums: [List<Bool>], secrets: [List<Bool>]) -> Bool {

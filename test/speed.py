@@ -1,7 +1,7 @@
 #!/usr/bin/env python3
 """Checks that large tables take seconds.
 
-Each digest is of a table and the history that it leaves, as elimination in whole numbers gave them.
+Each digest is of a table and the history that it leaves, which other methods agreed with.
 """
 import hashlib
 import os
@@ -48,6 +48,7 @@ check_table("yearbook", "region size --least 3", "764e728cd6985701")
 check_table("yearbook", "industry form --least 3", "f647eb87c39f297f")
 check_table("yearbook", "industry age --least 3", "4b7de5901a2b01eb")
 check_table("yearbook", "region age --least 3", "76fdfc2baa60e2d6")
+check_table("yearbook", "region size form --least 3", "e6e74831725bf7f8")
 
 for least, digest in [(1, "b7e332ebe84621bc"), (5, "c31250f9a681b2cc")]:
     init(f"postcodes{least}", "postcode staff", draw_rows(1, 200_000, (30_000, 2000)))

@@ -179,6 +179,25 @@ proof fn parts_give_total(groups: Groups, formula: Formula, parts: [Int], select
   records_have_their_groups_share(groups, formula.weights)
 }
 
+pub proof fn release_is_revealed(groups: Groups, release: Size, selection: Selection) {
+  require groups.is_sum_of(release, selection)
+  claim reveals_total(groups, selection)
+
+  weights = range_list(0, groups.release_count).map(each => Int(each == release))
+  prove every record in 0..groups.group_of.size {
+    share(groups, weights, record) == groups.coefficient(release, record)
+  } by {
+    sum_differs_at(
+      range_list(0, groups.release_count),
+      release,
+      each => weights[each] * groups.coefficient(each, record),
+      _ => 0,
+    )
+  }
+
+  prove gives_total(groups, Formula { weights, divisor: 1 }, selection)
+}
+
 // Every formula counts the records of one group alike.
 proof fn split_total_is_hidden(groups: Groups, selection: Selection) {
   require groups.is_split_by(selection)
