@@ -100,7 +100,7 @@ pub fn Derivation.works(self, groups: Groups, selection: Selection) -> Bool {
 }
 
 // Returns the share that these weights give to each record of a group.
-pub fn group_share(group: Group, weights: [Integer]) -> Integer {
+fn group_share(group: Group, weights: [Integer]) -> Integer {
   claim result.value() == weighted(group.releases, values(weights))
 
   var total = Integer.from_int(0)

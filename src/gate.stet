@@ -67,8 +67,6 @@ pub fn Gate.decide(self, selection: Selection) -> Decision uses nothing {
   next.recall(selection)
   next.basis.eliminate(next.groups, selection.records)
   loop {
-    invariant next.groups.follows(@groups, selection)
-
     match next.basis.examine(next.groups) {
       :hidden(shift) if shift.hides_every_record(next.groups) => return :allowed(next)
       :revealed(attack) if attack.works(next.groups) => return :refused(proof_only(next.groups))
@@ -86,10 +84,6 @@ pub fn Gate.reveals_totals(edit self, selections: [Selection]) -> List<Bool> use
 
   var are_revealed = List<Bool>()
   while are_revealed.size < selections.size {
-    invariant are_revealed.size <= selections.size and every at, is_revealed in are_revealed {
-      is_revealed == reveals_total(@groups, selections[at])
-    }
-
     shift = @basis.draw_shift(@groups)
     is_sound = shift.keeps_every_sum(@groups)
     while selections.get(are_revealed.size) is some(selection) {
@@ -177,10 +171,6 @@ pub proof fn only_the_records_matter(a: Gate, b: Gate, selection: Selection) {
   require a.groups.has_same_sums(b.groups), selection.record_count == a.groups.group_of.size
   claim if a.decide(selection) returns first and b.decide(selection) returns second {
     (first is :refused(_)) == (second is :refused(_))
-  }
-
-  prove every release in 0..a.groups.release_count {
-    a.groups.is_sum_of(release, selection) == b.groups.is_sum_of(release, selection)
   }
 
   prove every next_a: Groups {

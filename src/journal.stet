@@ -301,7 +301,6 @@ fn frame(start: Mark, entries: [List<u8>]) -> (List<u8>, Mark) {
   var frames = List<u8>(), end = start
   for at, entry in entries {
     invariant begins_with(frames, entries[..at]) and frames.size == size_in_log(entries[..at])
-    invariant end.offset == start.offset + frames.size
 
     spec earlier = frames
     end = end.after(entry)

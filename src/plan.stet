@@ -71,8 +71,6 @@ pub fn Plan.new(gate: Gate, lines: [Line], least: Int) -> Plan uses nothing {
   var start = copy gate
   secrets = find_secrets(edit start, lines, least)
   loop {
-    invariant start.groups == gate.groups
-
     // If all of the releases together give nothing away, then none did when it was decided.
     plan = Plan.draft(start, lines, least, secrets)
     if plan.releases.is_empty() or plan.gate.hides_all(secrets) { return plan }
@@ -100,7 +98,6 @@ fn Plan.draft(gate: Gate, lines: [Line], least: Int, secrets: [Selection]) -> Pl
   order = deciding_order(lines)
   for done, at in order {
     invariant plan.is_shown.size == lines.size and plan.adds_to(gate.groups, lines)
-    invariant if plan.releases.is_empty() { plan.gate.groups == gate.groups }
     invariant every each, line in lines {
       if plan.is_shown[each] {
         line.selection.records.size >= least and plan.gate.groups.has_sum_of(line.selection)

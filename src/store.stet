@@ -248,15 +248,10 @@ spec fn are_entries_for(entries: [List<u8>], wanted: Table, places: [Size]) -> B
 fn encode_lines(wanted: Table, places: [Size]) -> List<List<u8>> {
   claim are_entries_for(result, wanted, places)
 
-  var entries = List<List<u8>>()
-  for done, at in places {
-    invariant are_entries_for(entries, wanted, places[..done])
-
+  places.map(at => {
     line = wanted.lines[at]
-    entries.push(encode_release(wanted.layout.query_for(line), line.selection))
-  }
-
-  entries
+    encode_release(wanted.layout.query_for(line), line.selection)
+  })
 }
 
 proof fn plan_is_recorded(
