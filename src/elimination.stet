@@ -90,24 +90,24 @@ pub fn Basis.take_back(edit self) {
 }
 
 // Returns a record that the sum of `records` counts more or less than its group's `share`, and by
-// how much. One in the fewest releases keeps the factors sparse.
+// how much. It prefers the fewest releases, and then the oldest group. Pivots that are alike keep
+// the factors sparse and the evidence short.
 fn choose_pivot(groups: Groups, records: [Size], share: fn(Group) -> Int) -> (Size, Int)? {
   var selected = List<u32>.filled(groups.all.size, 0)
-  var best: (Size, Int)? = none, fewest = Int.max_value()
+  var best: (Size, Int)? = none, lowest = (Int.max_value(), 0)
   for record in records {
     at = groups.group_of[record]
     selected[at] += 1
-    if selected[at] > 1 or groups.all[at].releases.size >= fewest { continue }
+    cost = (Int(groups.all[at].releases.size), Int(at))
+    if selected[at] > 1 or cost > lowest { continue }
 
     excess = 1 - share(groups.all[at])
-    if excess != 0 {
-      (best, fewest) = ((record, excess), groups.all[at].releases.size)
-    }
+    if excess != 0 { (best, lowest) = ((record, excess), cost) }
   }
 
   if best is not none { return best }
 
-  var outside: Size? = none
+  var outside: Size? = none, fewest = Int.max_value()
   for at, group in groups.all {
     if selected[at] < group.size and group.releases.size < fewest and share(group) != 0 {
       (outside, fewest) = (at, group.releases.size)

@@ -32,7 +32,8 @@ pub fn solve(
     }
 
     // With parts this short, sides that agree modulo `modulus` are too small to differ at all.
-    max_bits = (modulus.magnitude.bit_length() - growth - 1) / 2
+    known_bits = modulus.magnitude.bit_length() - 1
+    max_bits = min(known_bits - growth, (known_bits - 1) / 2)
     if max_bits <= next_try { continue }
     if find_fractions(residues, modulus, max_bits) is some(fractions) { return fractions }
     next_try = max_bits + max_bits / 8
