@@ -78,5 +78,6 @@ shapes = {
 }
 for store, rows in shapes.items():
     init(store, "a", rows)
-    for least in (3, 1, 5):
-        check_drawn_table(store, "a", least)
+    run("table", store, "a", "--least", "3")
+    run("table", store, "a")
+    check_drawn_table(store, "a", 5)
