@@ -24,6 +24,7 @@ None.
     table's shown lines give it. It's withheld only if showing it would break rule 1 or 7.
 13. No option's value is silently ignored.
 14. No command changes any store but the one that it opened.
+15. Every release, refusal and withheld line is decided exactly, never by chance or rounding.
 
 ## Other rules
 - A near miss isn't a disclosure. A total of two firms is released, though either could subtract its

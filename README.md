@@ -92,12 +92,17 @@ The west has fewer than four records. The south is withheld too, or subtracting 
 
 ## How it works
 Each released sum is an equation. Records that all releases have treated alike share a group
-(src/groups.stet), and elimination in integers of any size (src/elimination.stet) then finds one of
-two things: a combination of the sums that isolates a record, or a way to change every lone record's
-amount that no sum would notice. The gate checks that evidence (src/evidence.stet) before it decides.
+(src/groups.stet), and elimination (src/elimination.stet) then finds one of two things: a combination
+of the sums that isolates a record, or a way to change every lone record's amount that no sum would
+notice. It works modulo a prime (src/modular.stet), and turns only that evidence into integers of any
+size (src/lifting.stet). The gate checks the evidence exactly (src/evidence.stet) before it decides.
+If a check fails, it tries again with another prime, so luck can only affect how long it takes.
+
 A table (src/tables.stet) is first decided on a copy of the gate (src/plan.stet), with the same two
-kinds of evidence for each small line's total. A preview stops there. A footer's total is the grand
-total less the shown cells (src/footer.stet), so it needs no release of its own.
+kinds of evidence for each small line's total. A quick guess (src/forecast.stet) picks out the lines
+to find evidence against, and all the others are then checked together. A preview stops there. A
+footer's total is the grand total less the shown cells (src/footer.stet), so it needs no release of
+its own.
 
 | The store's file | Holds |
 |-|-|
@@ -110,17 +115,28 @@ Times on one core:
 
 | Records | Queries | Each, in a batch | One more `sum` afterward |
 |-:|-|-:|-:|
-| 1,000,000 | 3,000 cells of overlapping tables | 7 ms | 0.4 s, 190 MB |
-| 100,000 | 500 broad, overlapping selections | 23 ms | 0.3 s, 120 MB |
-| 400 | 410 random halves | 70 ms | 0.5 s, 80 MB |
+| 1,000,000 | 2,500 cells of overlapping tables | 6 ms | 0.2 s, 100 MB |
+| 100,000 | 500 broad, overlapping selections | 20 ms | 0.3 s, 120 MB |
+| 400 | 410 random halves | 7 ms | 0.03 s, 11 MB |
 
-Each query goes through every group's releases, so it slows as the history grows. The last kind is
-the worst. Its numbers grow long, so a query's time and the checkpoint's size grow at least with the
-cube of the number of releases.
+| Records | Table | Lines | Time |
+|-:|-|-:|-:|
+| 5,000 | Each of six by two columns, in turn (REVIEWS.md has them) | up to 800 | up to 0.3 s |
+| 5,000 | Then a seventh, by three columns | 818 | 1.3 s |
+| 200,000 | By 30,000 postcodes, with or without `--least 5` | 30,000 | 1 s |
+| 100,000 | By three columns, with or without `--least 5` | 9,471 | 1 to 3 s |
+| 1,000,000 | By two columns, even if hundreds of lines are small | 800 | 0.3 s |
+| 1,000,000 | Then by three others | 800 | 4.5 s |
 
-On a million records, a table of 800 lines takes 1 to 3 s, or up to 6 s if hundreds of them are
-small. It slows with the history as a batch does: after one such table, a second by three other
-columns takes about 40 s either way. Other queries wait for a table to finish.
+After those seven tables, the checkpoint has 18 MB and one more sum takes 0.2 s. A checkpoint from an
+earlier version is replaced on first use, which takes under a second for that store.
+
+Other queries wait for a table to finish, and these can still be slow:
+- **A history with nearly as many independent sums as records.** Three more tables by three columns
+  on the 5,000 records take 3 s, 11 s and 25 s, and then one of 4,900 lines was stopped after 10
+  minutes. By then, the exact evidence against one line can take seconds.
+- **Tens of thousands of lines,** since each one looks at every group. A second table by postcode,
+  over half of the records, takes 21 s. A first one by 150,000 postcodes takes 17 s.
 
 ## What's proved, and what's tested
 Here, to *give away* an amount or a total is to let it be worked out by adding, subtracting and
@@ -132,7 +148,7 @@ that locks, syncs and renames do what they promise. That no release is lost from
 is only tested.
 
 **Checked on every query, by checks that are proved right.** The elimination itself is only tested.
-If its evidence failed a check, the program would give no answer.
+The program gives no answer until its evidence passes.
 - A new sum is released only if it and the earlier ones together give away no record. A repeat isn't
   checked again.
 - A sum is refused only if it would give one away.
@@ -170,14 +186,18 @@ answer on the right row, are only tested.
 - A run's decisions take account of exactly the releases that it has read or written, even after a
   failure. Grouping records changes none of them.
 - A release's entry in the log gives back exactly the records that were summed.
-- Adding an entry keeps all those that the run has read. The `head` moves to just after it only once
+- Adding entries keeps all those that the run has read. The `head` moves to just after them only once
   the log is synced, and is then synced itself. For a repeat, the same `head` is saved again.
 - No command writes a file except to make a store, to keep its `log` and `head`, or to save the
   checkpoint. Making a store never replaces a folder.
+- Every command but `init` opens one folder, once, and reaches files only through it.
 
 **Only tested.**
 - That no release is lost from one run to the next. The tests put `sum`, `batch` and `table` through
   kills, power cuts, failing disks and races, and give stores an older copy of each file.
+- That an open folder stays the same one when it's moved or replaced. The tests replace a store
+  before each of a command's file operations.
+- That an option's second value is rejected, and so is a line break in a CSV's name or value.
 - That the checksums notice damage, that a sound log passes them, and that an older `head` is moved
   past every whole entry. **Damage beyond the `head` isn't noticed.** It's taken for a crash, and
   the releases from there on are forgotten, so don't restore even the `head` alone.

@@ -138,8 +138,7 @@ fn Basis.by_release<T: Copy>(self, by_row: [T], zero: T) -> List<T> {
   @row_of.map(row => if row is some(at) { by_row[at] } else { zero })
 }
 
-// Guesses whether the releases reveal a record, which is so if a random shift leaves a lone one
-// put.
+// Guesses whether the releases reveal a record, by whether a random shift moves every lone one.
 pub fn Basis.examine(self, groups: Groups) -> Finding {
   require @release_count == groups.release_count
 
@@ -154,8 +153,7 @@ pub fn Basis.examine(self, groups: Groups) -> Finding {
   :hidden(shift)
 }
 
-// Returns a shift with random changes to the groups that have no pivot, which the others make up
-// for.
+// Changes the groups that have no pivot at random, and the others to make up for that.
 pub fn Basis.draw_shift(self, groups: Groups) -> Shift {
   var rng = random.new(@prime() + @release_count)
   var draws = List.filled_by(groups.all.size, _ => u32(1 + rng.below(@prime())))

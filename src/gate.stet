@@ -14,7 +14,9 @@ pub type Decision =
   | allowed(next: Gate)         // The gate to use once the release has been recorded.
   | refused(ProofOnly<Groups>)  // What would have been out.
 
-pub type Trial = kept | harmful(ProofOnly<Groups>)
+pub type Trial =
+  | kept
+  | harmful(ProofOnly<Groups>)  // What would have been out.
 
 pub fn Gate.new(record_count: Size) -> Gate {
   require record_count > 0

@@ -1,6 +1,5 @@
 // Turns solutions modulo a prime into an exact one, by Dixon's method: it finds the unknowns a
-// digit at a time, with the prime as the base, until only one set of short fractions has those
-// digits.
+// digit at a time, with the prime as the base, until some short fractions have those digits.
 import big { Integer }
 import ./modular { Prime, Term, remainders, spread }
 
