@@ -8,9 +8,8 @@ import ./plain
 import ./returns { Attributes, Column }
 import ./sealed
 import server/scenarios {
-  CommandResult, HostProcess, becomes_true, check_all_or_nothing, check_concurrent, main_host,
-  power_loss, set_disk_fault, read_file_bytes, remove_file, run_command, start_command, wait_for,
-  write_file,
+  CommandResult, HostProcess, check_all_or_nothing, check_concurrent, main_host, power_loss,
+  set_disk_fault, read_file_bytes, remove_file, run_command, start_command, wait_for, write_file,
 }
 
 const firms = """
@@ -43,6 +42,13 @@ fn with_store(scene: fn()) {
 fn ask(query: Str) -> CommandResult { run_command("sum s '{query}'") }
 
 fn answer(total: Str) -> CommandResult { CommandResult { stdout: "{total}\n" } }
+
+// Leaves the store with an older head, which doesn't cover what these steps release.
+fn put_head_back_after(steps: fn()) {
+  head = read_file_bytes("s/head") else panic("init made it")
+  steps()
+  write_file("s/head", head)
+}
 
 test "each run remembers what earlier runs released" with scenarios {
   with_store(() => {
@@ -133,9 +139,7 @@ test "a store with a damaged or missing file answers nothing" with scenarios {
 
 test "an older head doesn't make the store forget a release" with scenarios {
   with_store(() => {
-    head = read_file_bytes("s/head") else panic("init made it")
-    expect ask("all") == answer("3123.75")
-    write_file("s/head", head)
+    put_head_back_after(() => { expect ask("all") == answer("3123.75") })
 
     expect ask("firm != Elm") == refusal
   })
@@ -276,10 +280,11 @@ test "whatever fails, a total that was shown is never forgotten" with scenarios 
 
 test "whatever fails while an older head is brought up to date, no release is lost" with scenarios {
   with_store(() => {
-    head = read_file_bytes("s/head") else panic("init made it")
-    expect ask("region = south") == answer("3.50")
-    expect ask("all") == answer("3123.75")
-    write_file("s/head", head)
+    put_head_back_after(() => {
+      expect ask("region = south") == answer("3.50")
+      expect ask("all") == answer("3123.75")
+    })
+
     _ = simulate(() => ask("sector = mining"))
     power_loss()
 
@@ -336,15 +341,14 @@ test "during a table, the history lists the lines that have been recorded so far
 test "whatever fails, three researchers at once don't all get their part of an attack"
     with scenarios {
   set_time_limit(120s)
-  pairs = ["firm in (Ash, Birch)", "firm in (Birch, Cedar)", "firm in (Ash, Cedar)"]
   with_store(() => {
-    replies = simulate(() => tasks.map_index(3, at => ask(pairs[at])))
+    replies = simulate(() => tasks.map_index(3, at => ask(Pair.all[at].query)))
     power_loss()
 
     // Those who got nothing try again.
     var answered = 0
     for at, reply in replies {
-      if reply.stdout != "" or ask(pairs[at]).stdout != "" { answered += 1 }
+      if reply.stdout != "" or ask(Pair.all[at].query).stdout != "" { answered += 1 }
     }
 
     expect answered == 2
@@ -477,13 +481,11 @@ test "an open batch stops when its history is damaged" with scenarios {
   })
 }
 
-type Money = Decimal(2)
-
 // Makes a store in the folder s, whose records have these amounts and the ids 0, 1, 2 and so on.
 // The column `half` says whether the id is odd.
 fn init_with(cents: [Int]) -> CommandResult {
   var file = "id,half,amount\n"
-  for id, units in cents { file.add("{id},{id % 2},{Money.units(units)}\n") }
+  for id, units in cents { file.add("{id},{id % 2},{Amount.units(units)}\n") }
   write_file("drawn.csv", file)
   run_command("init s drawn.csv --amount amount")
 }
@@ -506,7 +508,7 @@ test "matches a plain model, whatever the amounts" (cents: [i32; 5], queries: Li
       if plain.reveals_a_record(released + [copy query[..]], 5) {
         expect reply == refusal
       } else {
-        expect reply == answer("{Money.units(ids.sum(id => cents[id]))}")
+        expect reply == answer("{Amount.units(ids.sum(id => cents[id]))}")
         released.push(copy query[..])
       }
     }
@@ -541,7 +543,7 @@ test "two open batches and lone sums keep the history that a plain model does" (
         expect reply == "refused"
       } else {
         total = List.filled_by(5, id => cents[id] * Int(sum[id])).sum()
-        expect reply == "{Money.units(total)}"
+        expect reply == "{Amount.units(total)}"
         _ = released.push_unique(sum)
       }
     }
@@ -550,17 +552,13 @@ test "two open batches and lone sums keep the history that a plain model does" (
   })
 }
 
-// Each of these changes over a store's life.
-type ChangingFile = log | head | checkpoint
-
 test "a store with an older copy of one file forgets nothing, or answers nothing" (
-  file: ChangingFile,
   earlier: List<[Bool; 5]>,
   later: List<[Bool; 5]>,
   last: [Bool; 5],
   asks_open_batch: Bool,
 ) with scenarios {
-  path = "s/{file.name}"
+  path = each("s/log", "s/head", "s/checkpoint")  // The returns never change.
   with_tool(() => {
     expect init_with([1, 2, 4, 8, 16]).exit_code == 0
     expect run_command("init twin drawn.csv --amount amount").exit_code == 0
@@ -568,7 +566,7 @@ test "a store with an older copy of one file forgets nothing, or answers nothing
     expect_same_replies(session, twin, earlier.first_items(3))
     older = read_file_bytes(path) else []
     expect_same_replies(session, twin, later.first_items(3))
-    loses_entries = file is :log and read_file_bytes(path) != older
+    loses_entries = path == "s/log" and read_file_bytes(path) != older
     write_file(path, older)
 
     listed = run_command("history s")
@@ -620,14 +618,41 @@ type SmallCount = Int where 0 <= it <= 6
 
 type Steps = List<Step> where it.size <= 6
 
-// Returns a command's result with the word "total" in place of each total.
+// Returns a command's result with "shown" in place of each total, as a preview has it. A total is a
+// whole row, or in a table, the last field of one.
 fn without_totals(reply: CommandResult) -> CommandResult {
-  lines = reply.stdout.split('\n').map(line => {
-    is_total = line.contains(".") and line.trim_chars(ascii_set("-.0123456789")).is_empty()
-    if is_total { "total" } else { line }
+  is_table = reply.stdout.contains(",records,total\n")
+  rows = reply.stdout.split('\n').map(row => {
+    field = if is_table { row.cut_last(',').1 else row } else { row }
+    is_total = field.contains(".") and field.trim_chars(ascii_set("-.0123456789")).is_empty()
+    if is_total { "{row.trim_suffix(field)}shown" } else { "{row}" }
   })
 
-  CommandResult { ..reply, stdout: lines.join("\n") }
+  CommandResult { ..reply, stdout: rows.join("\n") }
+}
+
+// Returns the step's result, without the totals that it's meant to show.
+fn Step.run(self) -> CommandResult {
+  match self {
+    :sum(request) => without_totals(ask(request.query()))
+    :batch(a, b, c) =>
+      without_totals(run_command("batch s", input: "{a.query()}\n{b.query()}\n{c.query()}\n"))
+    :sum_on_full_disk(request) => {
+      set_disk_fault(:full, optional: true)
+      reply = ask(request.query())
+      set_disk_fault(:ok)
+      without_totals(reply)
+    }
+    :table(request, least, is_preview, has_footer) => {
+      var command = "table s half --where '{request.query()}' --least {least}"
+      if has_footer { command.add(" --rest") }
+      if is_preview {
+        run_command("{command} --preview")
+      } else {
+        without_totals(run_command(command))
+      }
+    }
+  }
 }
 
 // Returns all that anyone is shown in a store's life, apart from the totals themselves.
@@ -641,33 +666,17 @@ fn transcript(
   with_tool(() => {
     replies.push(init_with(cents))
     for step in steps {
-      match step {
-        :sum(request) => replies.push(ask(request.query()))
-        :batch(a, b, c) =>
-          replies.push(run_command("batch s", input: "{a.query()}\n{b.query()}\n{c.query()}\n"))
-        :sum_on_full_disk(request) => {
-          set_disk_fault(:full, optional: true)
-          replies.push(ask(request.query()))
-          set_disk_fault(:ok)
-        }
-        :table(request, least, is_preview, has_footer) => {
-          var options = "--where '{request.query()}' --least {least}"
-          if has_footer { options.add(" --rest") }
-          reply = run_command("table s half {options} {if is_preview { "--preview" } else { "" }}")
-          replies.push(if is_preview { reply } else { as_preview(reply) })
-        }
-      }
-
+      replies.push(step.run())
       replies.push(run_command("history s"))
     }
 
     path = "s/{damaged.name}"
     if read_file_bytes(path) is some([_, ..]) { damage.apply(path) }
-    replies.push(ask("all"))
+    replies.push(without_totals(ask("all")))
     replies.push(run_command("history s"))
   })
 
-  replies.map(without_totals)
+  replies
 }
 
 test "two stores that differ only in their amounts differ only in their totals" (
@@ -710,7 +719,7 @@ test "zeros, ties, one dominant firm and huge amounts show only in the totals" w
 
   shown = transcript(odd, steps, :returns, :changed)
   expect shown == transcript([100, 2025, 350, 4, 999], steps, :returns, :changed)
-  expect shown.has(refusal) and shown.has(CommandResult { stdout: "total\nrefused\ntotal\n" })
+  expect shown.has(refusal) and shown.has(CommandResult { stdout: "shown\nrefused\nshown\n" })
 }
 
 const by_region_and_sector = """
@@ -785,23 +794,13 @@ test "a table isn't shown if its releases can't be recorded" with scenarios {
   })
 }
 
-// Returns a table as its preview would print it.
-fn as_preview(reply: CommandResult) -> CommandResult {
-  rows = reply.stdout.split('\n').map(row => match row.cut_last(',') {
-    (start, some(total)) if total.contains(".") => "{start},shown"
-    else => "{row}"
-  })
-
-  CommandResult { ..reply, stdout: rows.join("\n") }
-}
-
 test "a preview releases nothing, and leaves no trace in later decisions" with scenarios {
   with_store(() => {
     expect ask("region = south") == answer("3.50")
     files = ["s/log", "s/head", "s/checkpoint"]
     contents = files.map(path => read_file_bytes(path))
     expect run_command("table s region sector --preview")
-      == as_preview(answer(by_region_and_sector))
+      == without_totals(answer(by_region_and_sector))
 
     expect files.map(path => read_file_bytes(path)) == contents
     expect ask("firm != Ash") == answer("3023.50")
@@ -810,9 +809,7 @@ test "a preview releases nothing, and leaves no trace in later decisions" with s
 
 test "a preview counts a release that's beyond an older head" with scenarios {
   with_store(() => {
-    head = read_file_bytes("s/head") else panic("init made it")
-    expect ask("firm != Ash") == answer("3023.50")
-    write_file("s/head", head)
+    put_head_back_after(() => { expect ask("firm != Ash") == answer("3023.50") })
 
     expect run_command("table s region --preview").stdout.lines()
       == ["region,records,total", "north,3,shown", "south,2,withheld", "(all),5,withheld"]
@@ -872,7 +869,7 @@ test "whatever fails, a table is recorded before it's printed, and asking again 
     if replies.any(reply => reply.stdout != "") { expect recorded == whole }
 
     again = run_command(command)
-    expect as_preview(again) == preview and recorded_queries() == whole
+    expect without_totals(again) == preview and recorded_queries() == whole
     for reply in replies {
       expect again.stdout.starts_with(reply.stdout)
       if reply.exit_code == 0 { expect reply.stdout == again.stdout }
@@ -1141,7 +1138,7 @@ test "a footer sums up the withheld cells, and isn't recorded" with scenarios {
 fn footer_of(arguments: Str) -> Text {
   preview = run_command("table s {arguments} --rest --preview")
   reply = run_command("table s {arguments} --rest")
-  expect reply.exit_code == 0 and preview == as_preview(reply)
+  expect reply.exit_code == 0 and preview == without_totals(reply)
   reply.stdout.lines().last() else panic("a table has rows")
 }
 
@@ -1232,7 +1229,7 @@ test "an option's second value is a mistake, and a second flag is harmless" with
     preview = run_command("table s region --preview --rest --least 3 --preview")
     expect recorded_queries() == []
     reply = run_command("table s region --rest --least 3 --rest")
-    expect reply.exit_code == 0 and preview == as_preview(reply)
+    expect reply.exit_code == 0 and preview == without_totals(reply)
     expect reply.stdout.lines() == [
       "region,records,total",
       `"""",4,26.00`,
@@ -1370,9 +1367,7 @@ test "whenever a store is replaced, a command keeps to the one that it opened" w
   (command, takeover, operation) = (each(Busy.all), each(Takeover.all), each(1..=150))
   with_store(() => {
     // With an older head, each command has more to write.
-    head = read_file_bytes("s/head") else panic("init made it")
-    expect ask("all") == answer("3123.75")
-    write_file("s/head", head)
+    put_head_back_after(() => { expect ask("all") == answer("3123.75") })
     for (name, contents) in files_in("s") {
       for folder in ["other", "twin"] { write_file("{folder}/{name}", contents) }
     }
