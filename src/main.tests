@@ -3,14 +3,14 @@ import codec
 import file_details
 import sim
 import tasks
+import server/scenarios {
+  CommandResult, HostProcess, check_all_or_nothing, check_concurrent, main_host, power_loss,
+  read_file_bytes, remove_file, run_command, set_disk_fault, start_command, wait_for, write_file,
+}
 import ./amounts { Amount }
 import ./plain
 import ./returns { Attributes, Column }
 import ./sealed
-import server/scenarios {
-  CommandResult, HostProcess, check_all_or_nothing, check_concurrent, main_host, power_loss,
-  set_disk_fault, read_file_bytes, remove_file, run_command, start_command, wait_for, write_file,
-}
 
 const firms = """
   firm,region,sector,sales
@@ -21,17 +21,12 @@ const firms = """
   Elm,south,mining,-0.50
   """
 
-const refusal = CommandResult {
-  exit_code: 1,
-  stderr: "totals: refused: that total would reveal a single record's amount\n",
-}
-
-fn with_tool(scene: fn()) {
+pub fn with_tool(scene: fn()) {
   scenarios.run(main, autostart: false, files: [("firms.csv", firms)], scene)
 }
 
 // Runs a scene on a machine that has a new store in the folder s.
-fn with_store(scene: fn()) {
+pub fn with_store(scene: fn()) {
   with_tool(() => {
     expect run_command("init s firms.csv --amount sales")
       == CommandResult { stdout: "stored 5 records\npublic columns: firm, region, sector\n" }
@@ -39,12 +34,64 @@ fn with_store(scene: fn()) {
   })
 }
 
-fn ask(query: Str) -> CommandResult { run_command("sum s '{query}'") }
+// Makes a store in the folder s, whose records have these amounts and the ids 0, 1, 2 and so on.
+// The column `half` says whether the id is odd.
+pub fn init_with(cents: [Int]) -> CommandResult {
+  var file = "id,half,amount\n"
+  for id, units in cents { file.add("{id},{id % 2},{Amount.units(units)}\n") }
+  write_file("drawn.csv", file)
+  run_command("init s drawn.csv --amount amount")
+}
 
-fn answer(total: Str) -> CommandResult { CommandResult { stdout: "{total}\n" } }
+pub fn query_for(is_selected: [Bool]) -> Text {
+  ids = List.filled_by(is_selected.size, id => id).filter(id => is_selected[id])
+  "id in (nobody{ids.map(id => ", {id}").join("")})"
+}
+
+pub fn ask(query: Str) -> CommandResult { run_command("sum s '{query}'") }
+
+// Returns an open batch's reply to one more query, or none if it has ended.
+pub fn ask_in(session: HostProcess, query: Str) -> Text? {
+  earlier = session.stdout().lines().size
+  session.type_text("{query}\n")
+  wait_for(1h, () => session.stdout().lines().size > earlier or session.exit_code() is not none)
+  session.stdout().lines().get(earlier)
+}
+
+pub fn answer(total: Str) -> CommandResult { CommandResult { stdout: "{total}\n" } }
+
+pub const refusal = CommandResult {
+  exit_code: 1,
+  stderr: "totals: refused: that total would reveal a single record's amount\n",
+}
+
+pub fn expect_mistake(arguments: Str, named: Str) {
+  reply = run_command(arguments)
+  expect reply.exit_code == 2 and reply.stdout == "" and reply.stderr.contains(named)
+}
+
+// Returns a command's result with "shown" in place of each total, as a preview has it. A total is a
+// whole row, or in a table, the last field of one.
+pub fn without_totals(reply: CommandResult) -> CommandResult {
+  is_table = reply.stdout.contains(",records,total\n")
+  rows = reply.stdout.split('\n').map(row => {
+    field = if is_table { row.cut_last(',').1 else row } else { row }
+    is_total = field.contains(".") and field.trim_chars(ascii_set("-.0123456789")).is_empty()
+    if is_total { "{row.trim_suffix(field)}shown" } else { "{row}" }
+  })
+
+  CommandResult { ..reply, stdout: rows.join("\n") }
+}
+
+// Returns the queries in the history, oldest first.
+pub fn recorded_queries() -> List<Text> {
+  reply = run_command("history s")
+  expect reply.exit_code == 0
+  reply.stdout.lines().map(line => copy line.cut_text(": ").1 else panic("each line has a query"))
+}
 
 // Leaves the store with an older head, which doesn't cover what these steps release.
-fn put_head_back_after(steps: fn()) {
+pub fn put_head_back_after(steps: fn()) {
   head = read_file_bytes("s/head") else panic("init made it")
   steps()
   write_file("s/head", head)
@@ -355,21 +402,6 @@ test "whatever fails, three researchers at once don't all get their part of an a
   })
 }
 
-// Returns the queries in the history, oldest first.
-fn recorded_queries() -> List<Text> {
-  reply = run_command("history s")
-  expect reply.exit_code == 0
-  reply.stdout.lines().map(line => copy line.cut_text(": ").1 else panic("each line has a query"))
-}
-
-// Returns an open batch's reply to one more query, or none if it has ended.
-fn ask_in(session: HostProcess, query: Str) -> Text? {
-  earlier = session.stdout().lines().size
-  session.type_text("{query}\n")
-  wait_for(1h, () => session.stdout().lines().size > earlier or session.exit_code() is not none)
-  session.stdout().lines().get(earlier)
-}
-
 test "whatever fails, a batch's replies are right and its totals are never forgotten"
     with scenarios {
   set_time_limit(120s)
@@ -479,20 +511,6 @@ test "an open batch stops when its history is damaged" with scenarios {
     expect ask_in(session, "firm != Elm") is none and session.exit_code() == 3
     expect ask("all").exit_code == 3
   })
-}
-
-// Makes a store in the folder s, whose records have these amounts and the ids 0, 1, 2 and so on.
-// The column `half` says whether the id is odd.
-fn init_with(cents: [Int]) -> CommandResult {
-  var file = "id,half,amount\n"
-  for id, units in cents { file.add("{id},{id % 2},{Amount.units(units)}\n") }
-  write_file("drawn.csv", file)
-  run_command("init s drawn.csv --amount amount")
-}
-
-fn query_for(is_selected: [Bool]) -> Text {
-  ids = List.filled_by(is_selected.size, id => id).filter(id => is_selected[id])
-  "id in (nobody{ids.map(id => ", {id}").join("")})"
 }
 
 // The model's refusals never look at the amounts.
@@ -617,19 +635,6 @@ type Step =
 type SmallCount = Int where 0 <= it <= 6
 
 type Steps = List<Step> where it.size <= 6
-
-// Returns a command's result with "shown" in place of each total, as a preview has it. A total is a
-// whole row, or in a table, the last field of one.
-fn without_totals(reply: CommandResult) -> CommandResult {
-  is_table = reply.stdout.contains(",records,total\n")
-  rows = reply.stdout.split('\n').map(row => {
-    field = if is_table { row.cut_last(',').1 else row } else { row }
-    is_total = field.contains(".") and field.trim_chars(ascii_set("-.0123456789")).is_empty()
-    if is_total { "{row.trim_suffix(field)}shown" } else { "{row}" }
-  })
-
-  CommandResult { ..reply, stdout: rows.join("\n") }
-}
 
 // Returns the step's result, without the totals that it's meant to show.
 fn Step.run(self) -> CommandResult {
@@ -1208,11 +1213,6 @@ const returns_with_quotes = [
   `Ivy,"""",8,8`,
   "",
 ].join("\r\n")
-
-fn expect_mistake(arguments: Str, named: Str) {
-  reply = run_command(arguments)
-  expect reply.exit_code == 2 and reply.stdout == "" and reply.stderr.contains(named)
-}
 
 test "an option's second value is a mistake, and a second flag is harmless" with scenarios {
   with_tool(() => {
