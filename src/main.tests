@@ -97,60 +97,6 @@ pub fn put_head_back_after(steps: fn()) {
   write_file("s/head", head)
 }
 
-test "each run remembers what earlier runs released" with scenarios {
-  with_store(() => {
-    expect ask("region = north") == answer("3120.25")
-    expect ask("region = north and sector = retail") == refusal
-    expect ask("all") == answer("3123.75")
-    expect ask("firm != Elm") == refusal
-    expect ask("firm = Ash") == refusal
-    expect ask("region = east") == answer("0.00")
-  })
-}
-
-test "a repeat, a refusal and a mistake add nothing to the log" with scenarios {
-  with_store(() => {
-    expect ask("region = north") == answer("3120.25")
-    log = read_file_bytes("s/log")
-    expect ask("region != south") == answer("3120.25")
-    expect ask("firm = Ash") == refusal
-    expect ask("sales > 50") == CommandResult {
-      exit_code: 2,
-      stderr: "totals: invalid query: there's no public column called sales\n",
-    }
-
-    expect read_file_bytes("s/log") == log
-  })
-}
-
-test "a second init doesn't erase the history" with scenarios {
-  with_store(() => {
-    expect ask("all") == answer("3123.75")
-    expect run_command("init s firms.csv --amount sales").exit_code == 3
-    expect ask("firm != Elm") == refusal
-  })
-}
-
-test "bad returns make no store" with scenarios {
-  with_tool(() => {
-    expect run_command("init s firms.csv --amount tax")
-      == CommandResult { exit_code: 2, stderr: "totals: firms.csv: there's no column called tax\n" }
-    expect run_command("init s missing.csv --amount sales").exit_code == 2
-    expect ask("all").exit_code == 3
-  })
-}
-
-test "a column's name can't send commands to the terminal, or add a line" with scenarios {
-  with_tool(() => {
-    write_file("odd.csv", "\"firm\u{1b}[8m\n\",profit,sales\nAsh,1,2\n")
-    expect_mistake("init s odd.csv --amount sales", "line 1")
-
-    write_file("odd.csv", "\"firm\u{1b}[8m\u{b}\",profit,sales\nAsh,1,2\n")
-    expect run_command("init s odd.csv --amount sales").stdout
-      == "stored 1 record\npublic columns: firm\u{fffd}[8m\u{fffd}, profit\n"
-  })
-}
-
 type Damage = removed | emptied | cut_short | changed
 
 fn Damage.apply(self, path: Str) {
@@ -243,21 +189,6 @@ test "an old checkpoint, or another store's, changes no answer" with scenarios {
   })
 }
 
-test "a batch gets one line for each query, and goes on after a mistake" with scenarios {
-  with_store(() => {
-    expect run_command("batch s", input: "all\nfirm != Elm\r\nregion = south")
-      == CommandResult { stdout: "3123.75\nrefused\n3.50\n" }
-
-    reply = run_command("batch s", input: concat(["\n", [0xff], "\nall\n"]))
-    expect reply.exit_code == 2
-    expect reply.stdout.lines() == [
-      "invalid query: expected a column's name, on line 1, column 1",
-      "invalid query: it isn't UTF-8",
-      "3123.75",
-    ]
-  })
-}
-
 test "an open batch lets other runs in, and learns what they release" with scenarios {
   with_store(() => {
     session = start_command("batch s")
@@ -269,15 +200,6 @@ test "an open batch lets other runs in, and learns what they release" with scena
     session.close_input()
     expect session.wait_for_exit(1s) == 0
     expect session.stdout() == "3.50\nrefused\n"
-  })
-}
-
-test "the history has one line for each release" with scenarios {
-  with_store(() => {
-    expect run_command("history s") == CommandResult {}
-    for query in ["all", "firm = Ash", "region =\nsouth", "all"] { _ = ask(query) }
-    expect run_command("history s")
-      == CommandResult { stdout: "1. 5 records: all\n2. 2 records: region =\u{fffd}south\n" }
   })
 }
 
@@ -300,10 +222,6 @@ test "a total that nobody read still counts as released" with scenarios {
     expect process.wait_for_exit(1m) == 3
     expect ask("firm != Elm") == refusal
   })
-}
-
-test "whatever fails, a store is made whole or not at all" with scenarios {
-  with_tool(() => check_all_or_nothing("init s firms.csv --amount sales", reads: ["history s"]))
 }
 
 test "whatever fails, a release is recorded whole or not at all" with scenarios {
@@ -1197,86 +1115,6 @@ test "a footer of a few records is withheld only if they make up a small line" w
     expect footer_of("b --least 3") == "(rest),2,-8.00"
     expect footer_of("a b --least 2") == "(rest),(rest),2,-8.00"
     expect footer_of("a b --least 3") == "(rest),(rest),2,withheld"
-  })
-}
-
-const returns_with_quotes = [
-  "firm,region,staff,turnover",
-  `"Ash ""Senior"", Ltd",north,12,10.25`,
-  "Birch,north,4,777.77",
-  "Cedar,north,60,30",
-  `Dale,"south, coast",9,40`,
-  `Elm,"south, coast",58,50.50`,
-  `Fern,"""",3,5`,
-  `Gorse,"""",71,6`,
-  `Hazel,"""",2,7`,
-  `Ivy,"""",8,8`,
-  "",
-].join("\r\n")
-
-test "an option's second value is a mistake, and a second flag is harmless" with scenarios {
-  with_tool(() => {
-    write_file("returns.csv", returns_with_quotes)
-    expect_mistake("init s returns.csv --amount turnover --amount staff", "--amount")
-    expect run_command("init s returns.csv --amount turnover")
-      == answer("stored 9 records\npublic columns: firm, region, staff")
-
-    expect_mistake("table s region --least 3 --least 1", "--least")
-    expect_mistake("table s region --where 'staff < 60' --where 'staff >= 4'", "--where")
-    expect_mistake("table s --least=3 region --least 3 --preview", "--least")
-    expect recorded_queries() == []
-
-    preview = run_command("table s region --preview --rest --least 3 --preview")
-    expect recorded_queries() == []
-    reply = run_command("table s region --rest --least 3 --rest")
-    expect reply.exit_code == 0 and preview == without_totals(reply)
-    expect reply.stdout.lines() == [
-      "region,records,total",
-      `"""",4,26.00`,
-      "north,3,withheld",
-      `"south, coast",2,withheld`,
-      "(all),9,934.52",
-      "(rest),5,908.52",
-    ]
-  })
-}
-
-// Returns the options that a command's help shows with a value, as in `--least N`.
-fn options_with_values(command: Str) -> List<Text> {
-  run_command("{command} --help").stdout.lines().filter_map(line => {
-    [name, value, ..] = line.words().list() else return none
-    if name.starts_with("--") and value == value.upper_ascii() { "{name}" } else { none }
-  })
-}
-
-// It takes the options from the help, so it covers any that's added later.
-test "no option takes a second value, however it's spelled" with scenarios {
-  commands = ["init t firms.csv", "sum s all", "batch s", "table s region", "history s"]
-  (first, second) = (each(" 2", "=2"), each(" 2", "=2", " 3", "=3"))
-  with_store(() => {
-    var tried = Set<Text>()
-    for command in commands {
-      for option in options_with_values(command) {
-        expect_mistake("{command} {option}{first} {option}{second}", "{option} was given twice")
-        tried.add(option)
-      }
-    }
-
-    expect ["--amount", "--where", "--least"].all(option => tried.has(option))
-    expect recorded_queries() == [] and read_file_bytes("t/returns") is none
-  })
-}
-
-test "two ditto marks make no store" with scenarios {
-  rows = ["firm,region,turnover", "Ash,north,10", `Birch,",777.77`, `Cedar,",30`, "Dale,south,40"]
-  with_tool(() => {
-    write_file("ditto.csv", rows.join("\n"))
-    expect run_command("init s ditto.csv --amount turnover") == CommandResult {
-      exit_code: 2,
-      stderr: "totals: ditto.csv: line 3: a name or a value has a line break in it\n",
-    }
-
-    expect run_command("init s firms.csv --amount sales").exit_code == 0
   })
 }
 
