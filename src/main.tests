@@ -1,16 +1,14 @@
 // These tests run the real main on a simulated machine.
-import codec
 import file_details
 import sim
 import tasks
 import server/scenarios {
   CommandResult, HostProcess, check_all_or_nothing, check_concurrent, main_host, power_loss,
-  read_file_bytes, remove_file, run_command, set_disk_fault, start_command, wait_for, write_file,
+  read_file_bytes, run_command, set_disk_fault, start_command, wait_for, write_file,
 }
 import ./amounts { Amount }
 import ./plain
-import ./returns { Attributes, Column }
-import ./sealed
+import ./scenes/damage { Damage }
 import ./scenes/publishing { by_region_and_sector, margins }
 
 const firms = """
@@ -96,98 +94,6 @@ pub fn put_head_back_after(steps: fn()) {
   head = read_file_bytes("s/head") else panic("init made it")
   steps()
   write_file("s/head", head)
-}
-
-type Damage = removed | emptied | cut_short | changed
-
-fn Damage.apply(self, path: Str) {
-  var contents = read_file_bytes(path) else panic("the file exists")
-  match self {
-    :removed => return remove_file(path)
-    :emptied => contents.clear()
-    :cut_short => contents.truncate(contents.size - 1)
-    :changed => contents[contents.size / 2] ^= 1
-  }
-
-  write_file(path, contents)
-}
-
-test "a store with a damaged or missing file answers nothing" with scenarios {
-  path = each("s/returns", "s/log", "s/head")
-  damage = each(Damage.all)
-  with_store(() => {
-    expect ask("all") == answer("3123.75")
-    damage.apply(path)
-
-    for query in ["all", "firm != Elm"] {
-      reply = ask(query)
-      expect reply.exit_code == 3 and reply.stdout == ""
-    }
-
-    for option in ["", "--preview"] {
-      reply = run_command("table s region {option}")
-      expect reply.exit_code == 3 and reply.stdout == ""
-    }
-  })
-}
-
-test "an older head doesn't make the store forget a release" with scenarios {
-  with_store(() => {
-    put_head_back_after(() => { expect ask("all") == answer("3123.75") })
-
-    expect ask("firm != Elm") == refusal
-  })
-}
-
-test "a damaged or missing checkpoint is made again" with scenarios {
-  damage = each(Damage.all)
-  with_store(() => {
-    expect ask("all") == answer("3123.75")
-    sound = read_file_bytes("s/checkpoint")
-    damage.apply("s/checkpoint")
-
-    expect ask("firm != Elm") == refusal
-    expect read_file_bytes("s/checkpoint") == sound
-  })
-}
-
-test "a checkpoint in the earlier format, of whole numbers, is made again" with scenarios {
-  earlier = codec.from_hex(
-    "82580eda2382af99fcf9a103f155e7ae56d2413100a10248be19ce004131018287ab02c71fa0adf875fc690e27181f0f25478f23154ab4"
-  )
-  with_store(() => {
-    expect ask("all") == answer("3123.75")
-    sound = read_file_bytes("s/checkpoint")
-    write_file("s/checkpoint", earlier else panic("it's hex"))
-
-    expect ask("firm != Elm") == refusal
-    expect read_file_bytes("s/checkpoint") == sound
-  })
-}
-
-test "a checkpoint that can't be read or replaced only brings a warning" with scenarios {
-  with_store(() => {
-    write_file("s/checkpoint/file", "The checkpoint is now a folder.")
-
-    reply = ask("all")
-    expect reply.exit_code == 0 and reply.stdout == "3123.75\n"
-    expect reply.stderr.starts_with("totals: warning: no checkpoint was saved: ")
-    expect ask("firm != Elm").exit_code == 1
-  })
-}
-
-test "an old checkpoint, or another store's, changes no answer" with scenarios {
-  other_query = each("all", "sector = retail")
-  with_store(() => {
-    expect run_command("init other firms.csv --amount sales").exit_code == 0
-    expect run_command("sum other '{other_query}'").exit_code == 0
-    expect ask("all") == answer("3123.75")
-    expect ask("region = south") == answer("3.50")
-    write_file("s/checkpoint", read_file_bytes("other/checkpoint") else panic("it was saved"))
-
-    expect ask("firm in (Ash, Birch)") == refusal
-    expect ask("sector = mining") == answer("2999.50")
-  })
 }
 
 test "an open batch lets other runs in, and learns what they release" with scenarios {
@@ -416,22 +322,6 @@ test "whatever fails, three batches at once don't get all of an attack between t
   })
 }
 
-test "an open batch stops when its history is damaged" with scenarios {
-  path = each("s/log", "s/head")
-  damage = each(Damage.all)
-  has_read_the_release = each(false, true)
-  with_store(() => {
-    session = start_command("batch s")
-    expect ask_in(session, "firm = Ash") == "refused"
-    expect ask("all") == answer("3123.75")
-    if has_read_the_release { expect ask_in(session, "all") == "3123.75" }
-    damage.apply(path)
-
-    expect ask_in(session, "firm != Elm") is none and session.exit_code() == 3
-    expect ask("all").exit_code == 3
-  })
-}
-
 // The model's refusals never look at the amounts.
 test "matches a plain model, whatever the amounts" (cents: [i32; 5], queries: List<[Bool; 5]>)
     with scenarios {
@@ -487,44 +377,6 @@ test "two open batches and lone sums keep the history that a plain model does" (
 
     expect recorded_queries() == released.map(sum => query_for(sum))
   })
-}
-
-test "a store with an older copy of one file forgets nothing, or answers nothing" (
-  earlier: List<[Bool; 5]>,
-  later: List<[Bool; 5]>,
-  last: [Bool; 5],
-  asks_open_batch: Bool,
-) with scenarios {
-  path = each("s/log", "s/head", "s/checkpoint")  // The returns never change.
-  with_tool(() => {
-    expect init_with([1, 2, 4, 8, 16]).exit_code == 0
-    expect run_command("init twin drawn.csv --amount amount").exit_code == 0
-    (session, twin) = (start_command("batch s"), start_command("batch twin"))
-    expect_same_replies(session, twin, earlier.first_items(3))
-    older = read_file_bytes(path) else []
-    expect_same_replies(session, twin, later.first_items(3))
-    loses_entries = path == "s/log" and read_file_bytes(path) != older
-    write_file(path, older)
-
-    listed = run_command("history s")
-    asker = if asks_open_batch { session } else { start_command("batch s") }
-    if loses_entries {
-      expect listed.exit_code == 3
-      expect ask_in(asker, query_for(last)) is none and asker.exit_code() == 3
-    } else {
-      expect listed == run_command("history twin")
-      expect_same_replies(asker, twin, [last])
-      expect read_file_bytes("s/log") == read_file_bytes("twin/log")
-      expect read_file_bytes("s/head") == read_file_bytes("twin/head")
-    }
-  })
-}
-
-fn expect_same_replies(session: HostProcess, twin: HostProcess, queries: [[Bool; 5]]) {
-  for query in queries {
-    expect ask_in(twin, query_for(query)) is some(reply)
-      and ask_in(session, query_for(query)) == reply
-  }
 }
 
 // What a researcher may send: a choice of records, or a mistake, which may be a try at the amounts.
@@ -655,15 +507,6 @@ test "a table isn't shown if its releases can't be recorded" with scenarios {
   })
 }
 
-test "a preview counts a release that's beyond an older head" with scenarios {
-  with_store(() => {
-    put_head_back_after(() => { expect ask("firm != Ash") == answer("3023.50") })
-
-    expect run_command("table s region --preview").stdout.lines()
-      == ["region,records,total", "north,3,shown", "south,2,withheld", "(all),5,withheld"]
-  })
-}
-
 test "whatever fails, a table is recorded before it's printed, and asking again finishes it"
     with scenarios {
   set_time_limit(120s)
@@ -706,24 +549,6 @@ test "whatever fails, two tables and a sum at once give away no record" with sce
     if replies[0].stdout.contains("3120.25") { expect recorded.has("region = north") }
     if replies[1].stdout.contains("124.25") { expect recorded.has("sector = retail") }
     if replies[2].stdout != "" { expect recorded.has("firm in (Ash, Birch)") }
-  })
-}
-
-test "an earlier store whose values have line breaks still answers" with scenarios {
-  column = Column { name: "region", values: ["a\nb", "c\r"], codes: [0, 0, 1, 1] }
-  contents = sealed.encode(Returns {
-    attributes: Attributes { record_count: 4, columns: [column] },
-    amounts: Amounts.of([1, 2, 4, 8].map(cents => Amount.units(cents))),
-  })
-
-  seed = sealed.checksum(contents) else panic("it's sealed")
-  with_tool(() => {
-    write_file("s/returns", contents)
-    for (name, data) in journal.first_files(seed) { write_file("s/{name}", data) }
-
-    expect ask("region = \"a\nb\"") == answer("0.03")
-    expect run_command("table s region")
-      == answer("region,records,total\n\"a\nb\",2,0.03\n\"c\r\",2,0.12\n(all),4,0.15")
   })
 }
 
