@@ -1,9 +1,8 @@
 import ./plain
+import ./rows { groups_after }
 import ./selection { Selection }
 
-fn is_revealed(rows: [List<Bool>], record_count: Size, take basis: Basis = Basis.new()) -> Bool {
-  var groups = Groups.new(record_count)
-  for row in rows { groups.add(Selection.of(row)) }
+fn is_revealed(groups: Groups, take basis: Basis = Basis.new()) -> Bool {
   basis.catch_up(groups)
 
   loop {
@@ -17,10 +16,7 @@ fn is_revealed(rows: [List<Bool>], record_count: Size, take basis: Basis = Basis
   }
 }
 
-// Each row is a release, with a 1 for each record that it sums.
-fn reveals(rows: [Str]) -> Bool {
-  is_revealed(rows.map(row => row.bytes.map(digit => digit == '1')), rows[0].size)
-}
+fn reveals(rows: [Str]) -> Bool { is_revealed(groups_after(rows)) }
 
 expect reveals(["010"])
 expect reveals(["111", "110"])
@@ -37,7 +33,9 @@ test "a ring of pairs reveals its records only if it's odd, and then it takes ha
 // Small primes are often unlucky, and so are their draws.
 test "matches plain elimination, however the draws fall" (rows: List<[Bool; 7]>) {
   sums = rows.first_items(9).map(row => copy row[..])
-  expect is_revealed(sums, 7, each(Basis.new(2), Basis.new())) == plain.reveals_a_record(sums, 7)
+  var groups = Groups.new(7)
+  for sum in sums { groups.add(Selection.of(sum)) }
+  expect is_revealed(groups, each(Basis.new(2), Basis.new())) == plain.reveals_a_record(sums, 7)
 }
 
 test "numbers that outgrow 64 bits stay exact" {

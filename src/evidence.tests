@@ -1,18 +1,11 @@
-// Each row is a release, with a 1 for each record that it sums.
-fn released(rows: [Str]) -> Groups {
-  var groups = Groups.new(rows[0].size)
-  for row in rows { groups.add(selected(row)) }
-  groups
-}
-
-fn selected(row: Str) -> Selection { Selection.of(row.bytes.map(digit => digit == '1')) }
+import ./rows { groups_after, selected }
 
 fn attack(record: Size, weights: [Int]) -> Attack {
   Attack { record, weights: weights.map(weight => Integer.from_int(weight)) }
 }
 
 test "an attack works only if it leaves exactly its record" {
-  groups = released(["111", "110"])
+  groups = groups_after(["111", "110"])
   expect attack(2, [1, -1]).works(groups)
   expect attack(2, [-3, 3]).works(groups)
   expect not attack(2, [0, 0]).works(groups)
@@ -35,7 +28,7 @@ fn shift(groups: Groups, amounts: [Int], scale: Int = 1) -> Shift {
 }
 
 test "a shift has to keep every sum, and move every lone record" {
-  groups = released(["110", "011"])
+  groups = groups_after(["110", "011"])
   expect shift(groups, [1, -1, 1]).hides_every_record(groups)
   expect shift(groups, [1, -1, 1], scale: 7).hides_every_record(groups)
   expect not shift(groups, [1, -1, 2]).hides_every_record(groups)
@@ -44,7 +37,7 @@ test "a shift has to keep every sum, and move every lone record" {
 }
 
 test "records that share a group needn't move" {
-  groups = released(["1100", "1111"])
+  groups = groups_after(["1100", "1111"])
   expect shift(groups, [0, 0, 0, 0]).hides_every_record(groups)
 }
 
@@ -56,7 +49,7 @@ fn derivation(weights: [Int], divisor: Int) -> Derivation {
 }
 
 test "a derivation works only if it leaves exactly its records, all alike" {
-  groups = released(["111111", "110000"])
+  groups = groups_after(["111111", "110000"])
   expect derivation([1, -1], 1).works(groups, selected("001111"))
   expect derivation([-3, 3], -3).works(groups, selected("001111"))
   expect not derivation([1, -1], 2).works(groups, selected("001111"))
@@ -67,7 +60,7 @@ test "a derivation works only if it leaves exactly its records, all alike" {
 }
 
 test "a shift hides a total that it changes, or that has only part of a group" {
-  groups = released(["11100", "00111"])
+  groups = groups_after(["11100", "00111"])
   change = shift(groups, [1, 1, -1, 1, 1], scale: 7)
   expect change.keeps_every_sum(groups)
   expect change.hides_total(groups, selected("11011"))

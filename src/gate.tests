@@ -1,8 +1,9 @@
 import ./plain
+import ./rows { selected }
 
 // Decides, and goes on as if an allowed sum had been released.
-fn Gate.admits(edit self, is_selected: [Bool]) -> Bool {
-  match @decide(Selection.of(is_selected)) {
+fn Gate.admits(edit self, selection: Selection) -> Bool {
+  match @decide(selection) {
     :repeat(_) => {}
     :allowed(next) => self = next
     :refused(_) => return false
@@ -11,10 +12,9 @@ fn Gate.admits(edit self, is_selected: [Bool]) -> Bool {
   true
 }
 
-// Each query has a 1 for each record that it sums.
 fn admitted(queries: [Str]) -> List<Bool> {
   var gate = Gate.new(queries[0].size)
-  queries.map(query => gate.admits(query.bytes.map(digit => digit == '1')))
+  queries.map(query => gate.admits(selected(query)))
 }
 
 test "one record is refused, and none is allowed" {
@@ -34,17 +34,17 @@ test "a tracker, which pads its target with other records, is refused" {
 test "a sum that seems to add nothing, modulo the prime, is still refused" {
   var gate = Gate.new(3)
   gate.resume(Basis.new(2))
-  gate.recall(Selection.of([true, true, false]))
-  gate.recall(Selection.of([false, true, true]))
-  expect not gate.admits([true, false, true])
+  gate.recall(selected("110"))
+  gate.recall(selected("011"))
+  expect not gate.admits(selected("101"))
 }
 
 test "a refusal and a repeat leave the gate as it was" {
   var gate = Gate.new(3)
-  expect gate.admits([true, true, false])
+  expect gate.admits(selected("110"))
   earlier = copy gate
-  expect not gate.admits([true, true, true])
-  expect gate.admits([true, true, false])
+  expect not gate.admits(selected("111"))
+  expect gate.admits(selected("110"))
   expect gate == earlier
 }
 
@@ -55,7 +55,7 @@ test "matches a plain model over a run of queries" (queries: List<[Bool; 8]>) {
   for query in queries.first_items(16) {
     sum = copy query[..record_count]
     is_safe = not plain.reveals_a_record(released + [sum], record_count)
-    expect gate.admits(sum) == is_safe
+    expect gate.admits(Selection.of(sum)) == is_safe
     if is_safe { released.push(sum) }
   }
 }

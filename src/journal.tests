@@ -10,10 +10,12 @@ fn create(entries: [Str]) {
   for entry in entries { add(entry) }
 }
 
+fn open(with_seed: u64 = seed) -> Journal { Journal.new(io.Folder.open_to_edit("j"), with_seed) }
+
 fn add(entry: Str) { add_all([entry]) }
 
 fn add_all(added: [Str]) {
-  var journal = Journal.new(io.Folder.open_to_edit("j"), seed)
+  var journal = open()
   var turn = journal.take_turn((_, _) => {})
   journal.append(edit turn, added.map(entry => copy entry.bytes))
 }
@@ -25,13 +27,13 @@ fn unseen(edit journal: Journal) -> List<Text> {
 }
 
 fn entries(with_seed: u64 = seed) -> List<Text> {
-  var journal = Journal.new(io.Folder.open_to_edit("j"), with_seed)
+  var journal = open(with_seed)
   unseen(edit journal)
 }
 
 test "a run reads each entry once, in order" {
   create(["one", ""])
-  var journal = Journal.new(io.Folder.open_to_edit("j"), seed)
+  var journal = open()
   expect unseen(edit journal) == ["one", ""]
   add("three")
   expect unseen(edit journal) == ["three"]
@@ -61,7 +63,7 @@ test "a whole entry whose sync failed is on the disk before the head passes it" 
   Fs.failing_changes = [0]
   expect file.sync() fails io.Error { .. }
 
-  var journal = Journal.new(io.Folder.open_to_edit("j"), seed)
+  var journal = open()
   _ = journal.take_turn((_, _) => {})
   Disk.restart(each(0..10))
   expect entries() == ["one", entry]
@@ -117,7 +119,7 @@ test "a run notices if the head goes back" {
   create(["one"])
   earlier = io.read("j/head")
   add("two")
-  var journal = Journal.new(io.Folder.open_to_edit("j"), seed)
+  var journal = open()
   _ = unseen(edit journal)
   io.save("j/head", earlier)
   expect unseen(edit journal) fails Damaged { .. }

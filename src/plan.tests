@@ -30,6 +30,20 @@ fn gate_after(sums: [List<Bool>]) -> Gate {
   gate
 }
 
+// Returns the small lines, and those of them whose totals don't follow from the earlier sums.
+fn small_and_secret(
+  lines: [Line],
+  least: Int,
+  earlier: [List<Bool>],
+) -> (List<List<Bool>>, List<List<Bool>>) {
+  small = lines.map(line => line.flags()).filter(flags => flags.count(flag => flag) < least)
+  (small, small.filter(flags => not plain.reveals_total(earlier, flags)))
+}
+
+fn gives_away(sums: [List<Bool>], secrets: [List<Bool>]) -> Bool {
+  plain.reveals_a_record(sums, 8) or secrets.any(secret => plain.reveals_total(sums, secret))
+}
+
 test "a plan gives nothing away, and would if it showed any other line that isn't small" (
   queries: List<Flags>,
   drawn: List<(Flags, [Bool; 2])>,
@@ -37,8 +51,7 @@ test "a plan gives nothing away, and would if it showed any other line that isn'
   (earlier, lines, least) = (history_of(queries), lines_of(drawn), each(1, 3, 4, 5))
   plan = Plan.new(gate_after(earlier), lines, least)
   later = earlier + plan.releases.map(at => lines[at].flags())
-  small = lines.map(line => line.flags()).filter(flags => flags.count(flag => flag) < least)
-  secrets = small.filter(flags => not plain.reveals_total(earlier, flags))
+  (small, secrets) = small_and_secret(lines, least, earlier)
 
   expect not gives_away(later, secrets)
   for at, line in lines {
@@ -59,8 +72,7 @@ test "luck changes no plan, whatever the history" (
   gate.resume(each(Basis.new(2), Basis.new(11), Basis.new()))
   gate.catch_up()
 
-  small = lines.map(line => line.flags()).filter(flags => flags.count(flag => flag) < least)
-  secrets = small.filter(flags => not plain.reveals_total(earlier, flags))
+  (small, secrets) = small_and_secret(lines, least, earlier)
   var sums = copy earlier, releases = List<Size>()
   for at in deciding_order(lines) {
     sum = lines[at].flags()
@@ -70,10 +82,6 @@ test "luck changes no plan, whatever the history" (
   }
 
   expect Plan.new(gate, lines, least).releases == releases
-}
-
-fn gives_away(sums: [List<Bool>], secrets: [List<Bool>]) -> Bool {
-  plain.reveals_a_record(sums, 8) or secrets.any(secret => plain.reveals_total(sums, secret))
 }
 
 test "a plan that's made again, after any number of its releases, finishes the same table" (
