@@ -41,20 +41,6 @@ def check_table(store, arguments, digest):
     assert hashlib.sha256(printed.encode()).hexdigest().startswith(digest), arguments
 
 
-init("yearbook", "region industry size form age", draw_rows(1, 5000, (12, 60, 8, 6, 10)))
-check_table("yearbook", "region industry --least 3", "7b87a55c7cad7aab")
-check_table("yearbook", "industry size --least 3", "f44ec193f37059b9")
-check_table("yearbook", "region size --least 3", "764e728cd6985701")
-check_table("yearbook", "industry form --least 3", "f647eb87c39f297f")
-check_table("yearbook", "industry age --least 3", "4b7de5901a2b01eb")
-check_table("yearbook", "region age --least 3", "76fdfc2baa60e2d6")
-check_table("yearbook", "region size form --least 3", "e6e74831725bf7f8")
-
-for least, digest in [(1, "b7e332ebe84621bc"), (5, "c31250f9a681b2cc")]:
-    init(f"postcodes{least}", "postcode staff", draw_rows(1, 200_000, (30_000, 2000)))
-    check_table(f"postcodes{least}", f"postcode --least {least}", digest)
-
-
 def check_drawn_table(store, columns, least):
     """It's asked for again with no checkpoint, as a store that's made earlier may have none."""
     arguments = ["table", store, *columns, "--least", str(least)]
@@ -63,21 +49,47 @@ def check_drawn_table(store, columns, least):
     assert run(*arguments) == printed, arguments
 
 
-# Any yearbook of about that size, whose crossing tables make the numbers long.
-for seed in (2, 3):
-    init(f"crossing{seed}", "a b c d e", draw_rows(seed, 4000, (40, 15, 12, 9, 7)))
-    for columns in random.sample(["ab", "ac", "ad", "ae", "bc", "bd", "be", "cde"], 6):
-        check_drawn_table(f"crossing{seed}", columns, random.randint(1, 4))
+def check_yearbook():
+    init("yearbook", "region industry size form age", draw_rows(1, 5000, (12, 60, 8, 6, 10)))
+    check_table("yearbook", "region industry --least 3", "7b87a55c7cad7aab")
+    check_table("yearbook", "industry size --least 3", "f44ec193f37059b9")
+    check_table("yearbook", "region size --least 3", "764e728cd6985701")
+    check_table("yearbook", "industry form --least 3", "f647eb87c39f297f")
+    check_table("yearbook", "industry age --least 3", "4b7de5901a2b01eb")
+    check_table("yearbook", "region age --least 3", "76fdfc2baa60e2d6")
+    check_table("yearbook", "region size form --least 3", "e6e74831725bf7f8")
 
-# Any column of many values, whatever the order of its records and the sizes of its cells.
-shapes = {
-    "sorted": sorted(draw_rows(2, 200_000, [30_000])),
-    "pairs": [(record // 2,) for record in range(60_000)],
-    "reversed": [(999_999 - record // 5,) for record in range(150_000)],
-    "skewed": [(int(30_000 * random.random() ** 3),) for _ in range(200_000)],
-}
-for store, rows in shapes.items():
-    init(store, "a", rows)
-    run("table", store, "a", "--least", "3")
-    run("table", store, "a")
-    check_drawn_table(store, "a", 5)
+
+def check_postcodes():
+    for least, digest in [(1, "b7e332ebe84621bc"), (5, "c31250f9a681b2cc")]:
+        init(f"postcodes{least}", "postcode staff", draw_rows(1, 200_000, (30_000, 2000)))
+        check_table(f"postcodes{least}", f"postcode --least {least}", digest)
+
+
+def check_drawn_yearbooks():
+    """Any yearbook of about that size, whose crossing tables make the numbers long."""
+    for seed in (2, 3):
+        init(f"crossing{seed}", "a b c d e", draw_rows(seed, 4000, (40, 15, 12, 9, 7)))
+        for columns in random.sample(["ab", "ac", "ad", "ae", "bc", "bd", "be", "cde"], 6):
+            check_drawn_table(f"crossing{seed}", columns, random.randint(1, 4))
+
+
+def check_many_values():
+    """Any column of many values, whatever the order of its records and the sizes of its cells."""
+    shapes = {
+        "sorted": sorted(draw_rows(2, 200_000, [30_000])),
+        "pairs": [(record // 2,) for record in range(60_000)],
+        "reversed": [(999_999 - record // 5,) for record in range(150_000)],
+        "skewed": [(int(30_000 * random.random() ** 3),) for _ in range(200_000)],
+    }
+    for store, rows in shapes.items():
+        init(store, "a", rows)
+        run("table", store, "a", "--least", "3")
+        run("table", store, "a")
+        check_drawn_table(store, "a", 5)
+
+
+check_yearbook()
+check_postcodes()
+check_drawn_yearbooks()
+check_many_values()
