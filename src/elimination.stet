@@ -13,6 +13,7 @@ import ./selection { Selection }
 
 // A square part of the first `release_count` releases, from which the rest follow. It has a row
 // for each release that doesn't follow from earlier ones, and a column for a record, its pivot.
+// A pivot's column has the same number as its row.
 pub type Basis {
   factors: Factors,
   pivots: Set<Size> = Set(),
@@ -57,19 +58,19 @@ pub fn Basis.catch_up(edit self, groups: Groups) {
 pub fn Basis.eliminate(edit self, groups: Groups, records: [Size]) {
   row = @pivots_among(records)
   weights = @by_release(modular.spread(@factors.weigh_rows(row), @pivots.size), 0)
-  (pivot, excess) = choose_pivot(groups, records, group => weigh(group, weights) % @prime())
+  pivot = choose_pivot(groups, records, group => weigh(group, weights) % @prime())
     else return @pass_over()
 
   var column = List<Term>()
-  for release in groups.all[groups.group_of[pivot]].releases {
-    if release < @release_count and @row_of[release] is some(at) {
-      column.push(Term { at, value: 1 })
+  for release in groups.all[groups.group_of[pivot.record]].releases {
+    if release < @release_count and @row_of[release] is some(earlier_row) {
+      column.push(Term { at: earlier_row, value: 1 })
     }
   }
 
-  @factors.grow(row, column, excess.floor_mod(@prime()))
+  @factors.grow(row, column, pivot.excess.floor_mod(@prime()))
   @row_of.push(u32(@pivots.size))
-  @pivots.add(pivot)
+  @pivots.add(pivot.record)
   @release_count += 1
 }
 
@@ -83,46 +84,69 @@ pub fn Basis.pass_over(edit self) {
 pub fn Basis.take_back(edit self) {
   if @row_of.remove(@release_count - 1) is some(row) {
     @factors.shrink()
-    @pivots.swap_remove(@pivots.key_at(row))
+    @pivots.swap_remove(@pivot_of(row))
   }
 
   @release_count -= 1
 }
 
-// Returns a record that the sum of `records` counts more or less than its group's `share`, and by
-// how much. It prefers the fewest releases, and then the oldest group. Pivots that are alike keep
+// A record that a new sum counts more or less than the earlier rows imply, and by how much.
+data Pivot { record: Size, excess: Int }
+
+// `share` is how many times the earlier rows imply that the sum of `records` counts each of a
+// group's records. Returns none if they're right about every record, so that the sum follows.
+//
+// Both searches prefer the fewest releases, and then the oldest group. Pivots that are alike keep
 // the factors sparse and the evidence short.
-fn choose_pivot(groups: Groups, records: [Size], share: fn(Group) -> Int) -> (Size, Int)? {
-  var selected = List<u32>.filled(groups.all.size, 0)
-  var best: (Size, Int)? = none, lowest = (Int.max_value(), 0)
+fn choose_pivot(groups: Groups, records: [Size], share: fn(Group) -> Int) -> Pivot? {
+  var counts = List<u32>.filled(groups.all.size, 0), one_per_group = List<Size>()
   for record in records {
     at = groups.group_of[record]
-    selected[at] += 1
-    cost = (Int(groups.all[at].releases.size), Int(at))
-    if selected[at] > 1 or cost > lowest { continue }
-
-    excess = 1 - share(groups.all[at])
-    if excess != 0 { (best, lowest) = ((record, excess), cost) }
+    counts[at] += 1
+    if counts[at] == 1 { one_per_group.push(record) }
   }
 
-  if best is not none { return best }
+  pivot_inside(groups, one_per_group, share) else pivot_outside(groups, records, counts, share)
+}
 
-  var outside: Size? = none, fewest = Int.max_value()
+// Searches these records, which the sum counts once.
+fn pivot_inside(groups: Groups, records: [Size], share: fn(Group) -> Int) -> Pivot? {
+  var best: Pivot? = none, lowest = (Int.max_value(), 0)
+  for record in records {
+    at = groups.group_of[record]
+    cost = (Int(groups.all[at].releases.size), Int(at))
+    if cost > lowest { continue }
+
+    excess = 1 - share(groups.all[at])
+    if excess != 0 { (best, lowest) = (Pivot { record, excess }, cost) }
+  }
+
+  best
+}
+
+// Searches the records that the sum leaves out. `counts` is how many of each group's it has.
+fn pivot_outside(
+  groups: Groups,
+  records: [Size],
+  counts: [u32],
+  share: fn(Group) -> Int,
+) -> Pivot? {
+  var best: Size? = none, fewest = Int.max_value()
   for at, group in groups.all {
-    if selected[at] < group.size and group.releases.size < fewest and share(group) != 0 {
-      (outside, fewest) = (at, group.releases.size)
+    if counts[at] < group.size and group.releases.size < fewest and share(group) != 0 {
+      (best, fewest) = (at, group.releases.size)
     }
   }
 
-  // One from either end would be in the very next line of a table over sorted returns.
-  group = try outside
+  group = try best
   inside = Set.of(records.filter(record => groups.group_of[record] == group))
   var others = List<Size>()
   for record, at in groups.group_of {
     if at == group and not inside.has(record) { others.push(record) }
   }
 
-  (others[others.size / 2], -share(groups.all[group]))
+  // One from either end would be in the very next line of a table over sorted returns.
+  Pivot { record: others[others.size / 2], excess: -share(groups.all[group]) }
 }
 
 // Adds up the weights of a group's releases. Those that come after the last weight have none.
@@ -130,8 +154,11 @@ fn weigh(group: Group, weights: [u32]) -> Int {
   group.releases.sum(release => if release < weights.size { Int(weights[release]) } else { 0 })
 }
 
+fn Basis.pivot_of(self, row: Size) -> Size { @pivots.key_at(row) }
+
+// Returns a 1 for each row whose pivot is one of these records.
 fn Basis.pivots_among(self, records: [Size]) -> List<Term> {
-  records.filter_map(record => @pivots.position(record).map(at => Term { at: u32(at), value: 1 }))
+  records.filter_map(record => @pivots.position(record).map(row => Term { at: u32(row), value: 1 }))
 }
 
 fn Basis.by_release<T: Copy>(self, by_row: [T], zero: T) -> List<T> {
@@ -167,10 +194,8 @@ pub fn Basis.draw_shift(self, groups: Groups) -> Shift {
   )
 
   var changes = draws.map(draw => Change.scaled(draw))
-  for at, amount in take amends.numerators {
-    if not amount.is_zero() {
-      changes[groups.group_of[@pivots.key_at(at)]] = :exact(amount)
-    }
+  for row, amount in take amends.numerators {
+    if not amount.is_zero() { changes[groups.group_of[@pivot_of(row)]] = :exact(amount) }
   }
 
   Shift { scale: take amends.denominator, changes }
@@ -186,8 +211,8 @@ fn Basis.shortfalls(self, groups: Groups, changes: [u32]) -> List<Int> {
 // Returns each row's sum, if the pivots had these amounts and the other records had none.
 fn Basis.sum_pivots(self, groups: Groups, amounts: [u32]) -> List<Int> {
   var sums = List<Int>.filled(groups.release_count, 0)
-  for at, amount in amounts {
-    add_to_each(edit sums, groups.all[groups.group_of[@pivots.key_at(at)]].releases, amount)
+  for row, amount in amounts {
+    add_to_each(edit sums, groups.all[groups.group_of[@pivot_of(row)]].releases, amount)
   }
 
   @by_row(sums)
@@ -235,7 +260,7 @@ pub fn Basis.draw_changes(self, groups: Groups) -> List<u32> {
 
   shortfalls = @shortfalls(groups, by_group.map(change => u32(change % @prime())))
   for term in @factors.weigh_columns(modular.remainders(shortfalls, @prime())) {
-    changes[@pivots.key_at(term.at)] = term.value
+    changes[@pivot_of(term.at)] = term.value
   }
 
   changes
@@ -245,5 +270,5 @@ pub fn Basis.draw_changes(self, groups: Groups) -> List<u32> {
 // other sums, modulo the prime.
 pub fn Basis.move_last_sum(self, drift: Int) -> List<Term> {
   @factors.weigh_columns([Term { at: u32(@pivots.size - 1), value: u32(drift) }])
-    .map(term => Term { at: u32(@pivots.key_at(term.at)), value: term.value })
+    .map(term => Term { at: u32(@pivot_of(term.at)), value: term.value })
 }

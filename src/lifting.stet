@@ -35,6 +35,9 @@ pub fn solve(
     max_bits = min(known_bits - growth, (known_bits - 1) / 2)
     if max_bits <= next_try { continue }
     if find_fractions(residues, modulus, max_bits) is some(fractions) { return fractions }
+
+    // A try at long fractions costs far more than a digit. Waiting until they can be an eighth
+    // longer keeps the tries few, and finds at most about an eighth more digits than it needs.
     next_try = max_bits + max_bits / 8
   }
 }

@@ -5,7 +5,8 @@ import bytes { Bytes }
 // Two products of numbers below it can be added in an Int.
 pub type Prime = Int where 2 <= it < 1 << 31
 
-// A vector is a list of these, in any order. It may leave out its zeros.
+// A vector is a list of these, in any order. It may leave out its zeros. `at` numbers the matrix's
+// rows and its columns alike, since each `grow` adds one of each.
 pub data Term { at: u32, value: u32 }
 
 // A matrix, as the product of a lower triangle, a diagonal and an upper triangle. The upper one is
@@ -23,8 +24,6 @@ pub Factors is Bytes
 data Triangle { rows: List<List<Term>> = [], columns: List<List<Term>> = [] }
 
 pub fn Factors.new(prime: Prime) -> Factors { Factors { prime } }
-
-pub fn Factors.size(self) -> Size { @reciprocals.size }
 
 // Returns the weights with which the matrix's rows add up to `target`.
 pub fn Factors.weigh_rows(self, target: [Term]) -> List<Term> {
