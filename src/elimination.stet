@@ -13,7 +13,7 @@ import ./selection { Selection }
 
 // A square part of the first `release_count` releases, from which the rest follow. It has a row
 // for each release that doesn't follow from earlier ones, and a column for a record, its pivot.
-// A pivot's column has the same number as its row.
+// A pivot's column has the same number as its row, so here a Term's `at` is always a row.
 pub type Basis {
   factors: Factors,
   pivots: Set<Size> = Set(),
@@ -75,12 +75,12 @@ pub fn Basis.eliminate(edit self, groups: Groups, records: [Size]) {
 }
 
 // Takes note of a release that follows from the earlier ones.
-pub fn Basis.pass_over(edit self) {
+fn Basis.pass_over(edit self) {
   @row_of.push(none)
   @release_count += 1
 }
 
-// Undoes the last `eliminate` or `pass_over`.
+// Undoes the elimination of the last release.
 pub fn Basis.take_back(edit self) {
   if @row_of.remove(@release_count - 1) is some(row) {
     @factors.shrink()
@@ -180,7 +180,8 @@ pub fn Basis.examine(self, groups: Groups) -> Finding {
   :hidden(shift)
 }
 
-// Changes the groups that have no pivot at random, and the others to make up for that.
+// Returns an exact change to each group's total that keeps every sum. It changes the groups that
+// have no pivot at random, and the others to make up for that.
 pub fn Basis.draw_shift(self, groups: Groups) -> Shift {
   var rng = random.new(@prime() + @release_count)
   var draws = List.filled_by(groups.all.size, _ => u32(1 + rng.below(@prime())))
@@ -249,26 +250,42 @@ pub fn Basis.attack(self, groups: Groups, record: Size) -> Attack {
   Attack { record, weights: @derive(groups, [record]).weights }
 }
 
-// Returns a random change to each record's amount that keeps every sum, modulo the prime.
-pub fn Basis.draw_changes(self, groups: Groups) -> List<u32> {
+// Returns a nudge for each record, which is a random change to its amount. Together they keep every
+// sum, but only modulo the prime, so they're good for a guess and not as evidence.
+pub fn Basis.draw_nudges(self, groups: Groups) -> List<u32> {
   var rng = random.new(@prime() + @release_count)
-  var changes = List.filled_by(groups.group_of.size, _ => u32(1 + rng.below(@prime() - 1)))
-  for record in @pivots { changes[record] = 0 }
+  var nudges = List.filled_by(groups.group_of.size, _ => u32(1 + rng.below(@prime() - 1)))
+  for record in @pivots { nudges[record] = 0 }
 
   var by_group = List<Int>.filled(groups.all.size, 0)
-  for record, group in groups.group_of { by_group[group] += changes[record] }
+  for record, group in groups.group_of { by_group[group] += nudges[record] }
 
-  shortfalls = @shortfalls(groups, by_group.map(change => u32(change % @prime())))
+  shortfalls = @shortfalls(groups, by_group.map(nudge => u32(nudge % @prime())))
   for term in @factors.weigh_columns(modular.remainders(shortfalls, @prime())) {
-    changes[@pivot_of(term.at)] = term.value
+    nudges[@pivot_of(term.at)] = term.value
   }
 
-  changes
+  nudges
 }
 
-// Returns changes to a few records' amounts that add `drift` to the last row's sum, and keep the
-// other sums, modulo the prime.
-pub fn Basis.move_last_sum(self, drift: Int) -> List<Term> {
-  @factors.weigh_columns([Term { at: u32(@pivots.size - 1), value: u32(drift) }])
-    .map(term => Term { at: u32(@pivot_of(term.at)), value: term.value })
+// How much to take off a record's nudge, so that the nudges keep one more sum.
+pub data Correction { record: u32, amount: u32 }
+
+// Eliminates the next release, which the nudges change by `drift`, and returns the corrections that
+// undo that and keep the other sums. With no drift, it's taken to follow from the earlier ones.
+pub fn Basis.eliminate_nudged(
+  edit self,
+  groups: Groups,
+  records: [Size],
+  drift: Int,
+) -> List<Correction> {
+  if drift == 0 {
+    @pass_over()
+    return []
+  }
+
+  @eliminate(groups, records)
+  last_row = @pivots.size - 1
+  @factors.weigh_columns([Term { at: u32(last_row), value: u32(drift) }])
+    .map(term => Correction { record: u32(@pivot_of(term.at)), amount: term.value })
 }

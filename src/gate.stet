@@ -3,7 +3,6 @@ import ./elimination { Basis }
 import ./evidence { reveals_a_record, reveals_total }
 import ./forecast { Forecast, Suspect }
 import ./groups { Groups }
-import ./modular { Term }
 import ./selection { Selection }
 
 // `groups` is what has been released. `basis` is worked out from it, and may lag behind.
@@ -107,7 +106,8 @@ pub fn Gate.reveals_totals(edit self, selections: [Selection]) -> List<Bool> use
 }
 
 // Takes note of a release, unless the forecast leads to evidence that it would reveal a record or a
-// secret. A forecast may miss one, so nothing can be released until `hides_all` has passed.
+// secret, which is a total that has to stay hidden. A forecast may miss one, so nothing can be
+// released until `hides_all` has passed.
 pub fn Gate.try_release(
   edit self,
   edit forecast: Forecast,
@@ -123,29 +123,19 @@ pub fn Gate.try_release(
       and (reveals_a_record(groups) or any secret in secrets { reveals_total(groups, secret) })
   }
 
-  drift = forecast.drift(selection.records)
-  var cuts = List<Term>()
-  if drift == 0 {
-    @basis.pass_over()
-  } else {
-    @basis.eliminate(@groups, selection.records)
-    cuts = @basis.move_last_sum(drift)
-  }
-
-  if forecast.suspect(cuts) is some(suspect) {
+  harm = forecast.add_unless_harmful(edit @basis, @groups, selection.records, (suspect, basis) => {
     var next = copy @groups
     next.add(selection)
-    if is_confirmed(suspect, next, @basis, secrets) {
-      @basis.take_back()
-      return :harmful(proof_only(next))
-    }
-  }
+    if is_confirmed(suspect, next, basis, secrets) { some(next) } else { none }
+  })
 
-  forecast.apply(cuts)
+  if harm is some(next) { return :harmful(proof_only(next)) }
+
   @groups.add(selection)
   :kept
 }
 
+// Returns whether exact evidence shows that these releases reveal the suspect.
 fn is_confirmed(suspect: Suspect, groups: Groups, basis: Basis, secrets: [Selection]) -> Bool {
   claim if result {
     reveals_a_record(groups) or any secret in secrets { reveals_total(groups, secret) }
