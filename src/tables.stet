@@ -1,4 +1,5 @@
 // A table's lines: which records each one covers, and how it's printed. It's never given an amount.
+import system
 import ./query { InvalidQuery }
 import ./returns { Attributes, Column }
 import ./selection { Selection, Supposed }
@@ -14,8 +15,11 @@ pub data Line { values: List<Text?>, selection: Selection }
 
 pub data InvalidTable { message: LogLine }
 
-const margin = "(all)"
-const rest = "(rest)"
+// What's printed in place of a value. No record that the table covers may have the same one.
+table Reserved | text: Str {
+  margin       | "(all)"
+  footer       | "(rest)"
+}
 
 pub fn Line.is_cell(self) -> Bool { @values.all(value => value is not none) }
 
@@ -47,9 +51,8 @@ pub fn Table.new(layout: Layout, attributes: Attributes) -> Table {
     fail InvalidTable { message: "the query selects no records" }
   }
 
-  if layout.has_footer {
-    for column in columns { reject_footer_mark(column, covered) }
-  }
+  if layout.has_footer { reject_reserved(:footer, columns, covered) }
+  reject_reserved(:margin, columns, covered)
 
   var lines: List<Line> = [Line { values: [], selection: covered }]
   for column in columns { lines = break_down(lines, column) }
@@ -57,22 +60,23 @@ pub fn Table.new(layout: Layout, attributes: Attributes) -> Table {
   Table { layout, lines }
 }
 
-fn reject_footer_mark(column: Column, covered: Selection) {
-  code = column.values.find(rest) else return
-  if covered.records.any(record => column.codes[record] == code) {
-    fail InvalidTable { message: "a record's {column.name} is (rest)" }
+fn reject_reserved(reserved: Reserved, columns: [read Column], covered: Selection) {
+  for column in columns {
+    code = column.values.find(reserved.text) else continue
+    if covered.records.any(record => column.codes[record] == code) {
+      value = system.unquoted_line(reserved.text)
+      fail InvalidTable { message: "a record's {column.name} is {value}" }
+    }
   }
 }
 
 // Replaces each line by one for each value that its records have in this column, and their margin.
 fn break_down(take lines: List<Line>, column: Column) -> List<Line> {
   claim every amounts: Supposed {
-    if succeeds {
-      cells_total(result, amounts) == cells_total(old lines, amounts)
-    }
+    cells_total(result, amounts) == cells_total(old lines, amounts)
   }
 
-  claim if succeeds { result.last()?.selection == (old lines).last()?.selection }
+  claim result.last()?.selection == (old lines).last()?.selection
 
   var finer = List<Line>()
   for done, line in take lines {
@@ -92,12 +96,7 @@ fn break_down(take lines: List<Line>, column: Column) -> List<Line> {
             + if line.is_cell() { sorted[..at].sum(part => amounts.total(part.1)) } else { 0 }
       }
 
-      value = column.values[code]
-      if value == margin {
-        fail InvalidTable { message: "a record's {column.name} is (all)" }
-      }
-
-      finer.push(Line { values: line.values + [value], selection })
+      finer.push(Line { values: line.values + [column.values[code]], selection })
     }
 
     finer.push(Line { values: line.values + [none], selection: take line.selection })
@@ -123,7 +122,7 @@ pub fn Table.csv(self, totals: [Text?]) -> Text {
 
   var text = csv_row(@layout.columns + ["records", "total"])
   for at, line in @lines {
-    values: List<Text> = line.values.map(value => value else margin)
+    values: List<Text> = line.values.map(value => value else Reserved.margin.text)
     text.add(csv_row(values + ["{line.selection.records.size}", totals[at] else "withheld"]))
   }
 
@@ -132,7 +131,7 @@ pub fn Table.csv(self, totals: [Text?]) -> Text {
 
 // `total` is what to print for the footer's total, or none if that's withheld.
 pub fn Table.footer_csv(self, record_count: Int, total: Text?) -> Text {
-  values = List<Text>.filled(@layout.columns.size, rest)
+  values = List<Text>.filled(@layout.columns.size, Reserved.footer.text)
   csv_row(values + ["{record_count}", total else "withheld"])
 }
 

@@ -1,6 +1,6 @@
 // The footer that `--rest` adds to a table.
 import server/scenarios { CommandResult, run_command, write_file }
-import /src/main { answer, ask, init_with, with_store, with_tool, without_totals }
+import /src/main { answer, ask, expect_mistake, init_with, with_store, with_tool, without_totals }
 
 with scenarios
 
@@ -119,6 +119,15 @@ test "a footer sums up the withheld cells, and isn't recorded" {
       sole trader,6,247.05
       (all),19,2668.55
       """)
+  })
+}
+
+test "of two reserved values, the footer's is reported first" {
+  with_tool(() => {
+    write_file("both.csv", "a,b,sales\n(all),p,1\nx,(rest),2\n")
+    expect run_command("init s both.csv --amount sales").exit_code == 0
+    expect_mistake("table s a b --rest", "invalid table: a record's b is (rest)\n")
+    expect_mistake("table s a b", "invalid table: a record's a is (all)\n")
   })
 }
 
