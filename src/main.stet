@@ -4,13 +4,14 @@ import cli
 import io
 import printf
 import system
-import ./amounts { Amounts, Total }
+import ./amounts { Amounts }
 import ./footer { Footer }
 import ./journal { Damaged, Journal }
+import ./printing { Answers }
 import ./query { InvalidQuery }
 import ./returns { Returns }
 import ./store { Store }
-import ./tables { InvalidTable, Layout, Table }
+import ./tables { InvalidTable, Layout }
 
 // No command can add up amounts without going through the gate and the journal.
 claim never uses Amounts.total except [Store.ask, Store.publish]
@@ -186,42 +187,16 @@ fn print_table(take folder: io.Folder, columns: Columns, options: TableOptions) 
 
   var opened = Store.open(folder)
   wanted = opened.lay_out(Layout { columns, filter: options.filter, has_footer: options.rest })
-  text = if options.preview {
-    preview_csv(wanted, opened.preview(wanted, least), least)
+  answers: Answers = if options.preview {
+    :preview(opened.preview(wanted, least))
   } else {
-    published_csv(wanted, opened.publish(wanted, least), least)
+    :published(opened.publish(wanted, least))
   }
 
-  io.write_stdout(text)
+  io.write_stdout(printing.table_csv(wanted, answers, least))
   close(opened)
   :done
 }
-
-fn preview_csv(wanted: Table, is_shown: [Bool], least: Int) -> Text {
-  var text = wanted.csv(is_shown.map(preview_field))
-  if wanted.layout.has_footer {
-    rest = Footer.new(wanted.lines, is_shown, least)
-    text.add(wanted.footer_csv(rest.record_count, preview_field(rest.is_shown)))
-  }
-
-  text
-}
-
-fn preview_field(is_shown: Bool) -> Text? {
-  if is_shown { "shown" } else { none }
-}
-
-fn published_csv(wanted: Table, totals: [Total?], least: Int) -> Text {
-  var text = wanted.csv(totals.map(total_field))
-  if wanted.layout.has_footer {
-    rest = Footer.new(wanted.lines, totals.map(total => total is not none), least)
-    text.add(wanted.footer_csv(rest.record_count, total_field(rest.total(wanted.lines, totals))))
-  }
-
-  text
-}
-
-fn total_field(total: Total?) -> Text? { total.map(shown => "{shown}") }
 
 fn history(take folder: io.Folder) -> Outcome {
   var lines = List<Text>()

@@ -1,4 +1,4 @@
-// A table's lines: which records each one covers, and how it's printed. It's never given an amount.
+// A table's lines, and which records each one covers. It's never given an amount.
 import system
 import ./query { InvalidQuery }
 import ./returns { Attributes, Column }
@@ -16,9 +16,9 @@ pub data Line { values: List<Text?>, selection: Selection }
 pub data InvalidTable { message: LogLine }
 
 // What's printed in place of a value. No record that the table covers may have the same one.
-table Reserved | text: Str {
-  margin       | "(all)"
-  footer       | "(rest)"
+pub table Reserved | text: Str {
+  margin           | "(all)"
+  footer           | "(rest)"
 }
 
 pub fn Line.is_cell(self) -> Bool { @values.all(value => value is not none) }
@@ -114,36 +114,4 @@ pub fn Layout.query_for(self, line: Line) -> Text {
   }
 
   if conditions.is_empty() { "all" } else { conditions.join(" and ") }
-}
-
-// `totals` has what to print for each line's total, or none if that's withheld.
-pub fn Table.csv(self, totals: [Text?]) -> Text {
-  require totals.size == @lines.size
-
-  var text = csv_row(@layout.columns + ["records", "total"])
-  for at, line in @lines {
-    values: List<Text> = line.values.map(value => value else Reserved.margin.text)
-    text.add(csv_row(values + ["{line.selection.records.size}", totals[at] else "withheld"]))
-  }
-
-  text
-}
-
-// `total` is what to print for the footer's total, or none if that's withheld.
-pub fn Table.footer_csv(self, record_count: Int, total: Text?) -> Text {
-  values = List<Text>.filled(@layout.columns.size, Reserved.footer.text)
-  csv_row(values + ["{record_count}", total else "withheld"])
-}
-
-const needs_quotes = ascii_set(",\"\r\n")
-
-// The csv package would also quote a field that starts with a byte-order mark.
-fn csv_row(fields: [Text]) -> Text {
-  written = fields.map(field => if field.find_in(needs_quotes) is none {
-    field
-  } else {
-    query.quoted(field)
-  })
-
-  "{written.join(",")}\n"
 }

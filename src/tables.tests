@@ -1,4 +1,5 @@
 import csv
+import ./printing
 import ./returns { Returns }
 
 const firms = """
@@ -29,7 +30,9 @@ fn table_of(columns: List<Text>, filter: Text? = none, file: Str = firms) -> Tab
   Table.new(Layout { columns, filter }, attributes_of(file))
 }
 
-fn Table.blank_csv(self) -> Text { @csv(List<Text?>.filled(@lines.size, none)) }
+fn Table.blank_csv(self) -> Text {
+  printing.table_csv(self, :preview(List.filled(@lines.size, false)), 1)
+}
 
 test "a table has a line for each combination that's found, and for every margin" {
   expect table_of(["region", "legal form"]).blank_csv().lines() == [
