@@ -14,13 +14,8 @@ import ./plan { Plan, exposes_small_line }
 import ./query
 import ./returns { Returns }
 import ./sealed
-import ./selection { Selection }
 import ./tables { Table }
-
-// A journal's entry. It names the records as well as the query, so that a later change to the
-// query language can't change what's remembered.
-pub data Release { query: Text, gaps: List<Size> }
-Release is Bytes { is_saved = true }
+import ./releases
 
 // The elimination of the releases before `mark`. It's only a cache: what has been released always
 // comes from the journal. It names groups by number, so it can't outlive a change in how they're
@@ -31,16 +26,7 @@ Checkpoint is Bytes { is_saved = true }
 pub type Store { returns: Returns, journal: Journal, gate: Gate, checkpointed_releases: Size }
   // The gate knows of every release that this run has read or written, and of no other.
   claim @gate.groups.group_of.size == @returns.attributes.record_count
-  claim are_sums_of(@gate.groups, @journal.entries)
-
-// Whether each entry has one equation, which is the sum of the records that it names.
-spec fn are_sums_of(groups: Groups, entries: [List<u8>]) -> Bool {
-  groups.release_count == entries.size and every release, entry in entries {
-    entry.size <= Size.max_items()
-      and selection_in(entry, groups.group_of.size) is some(selection)
-      and groups.is_sum_of(release, selection)
-  }
-}
+  claim releases.are_sums_of(@gate.groups, @journal.entries)
 
 pub type Answer = total(Total) | refused
 
@@ -69,9 +55,9 @@ fn open_files(take folder: io.Folder) -> (Returns, Journal) {
 }
 
 // Visits each release, oldest first.
-pub fn each_release<E>(take folder: io.Folder, visit: fn(Release) fails E) {
+pub fn each_release<E>(take folder: io.Folder, visit: fn(releases.Release) fails E) {
   (_, log) = open_files(folder)
-  log.list_rest(entry => visit(decode_release(entry)))
+  log.list_rest(entry => visit(releases.decode_release(entry)))
 }
 
 pub fn Store.open(take folder: io.Folder) -> Store {
@@ -116,32 +102,16 @@ pub fn Store.save_checkpoint(edit self) {
   @checkpointed_releases = @gate.basis.release_count
 }
 
-fn encode_release(text: Str, selection: Selection) -> List<u8> {
-  // An entry gives back exactly the records that were summed.
-  claim selection_in(result, selection.record_count) == selection
-
-  bytes.encode(Release { query: text, gaps: selection.gaps() })
-}
-
-fn decode_release(entry: [u8]) -> Release {
-  bytes.try_decode<Release>(entry) else fail Damaged { file: "log" }
-}
-
-// Returns the records that an entry names, or none if it's damaged.
-fn selection_in(entry: [u8], record_count: Size) -> Selection? {
-  release = try bytes.try_decode<Release>(entry)
-  Selection.from_gaps(release.gaps, record_count)
-}
-
 fn replay(edit gate: Gate, entry: [u8]) {
   // The gate gains the sum that the entry names, and loses none. No entry is passed over.
-  claim if selection_in(entry, old gate.groups.group_of.size) is some(selection) {
+  claim if releases.selection_in(entry, old gate.groups.group_of.size) is some(selection) {
     succeeds and gate.groups.follows(old gate.groups, selection)
   } else {
     fails and gate.groups == old gate.groups
   }
 
-  selection = selection_in(entry, gate.groups.group_of.size) else fail Damaged { file: "log" }
+  selection = releases.selection_in(entry, gate.groups.group_of.size)
+    else fail Damaged { file: "log" }
   gate.recall(selection)
 }
 
@@ -182,7 +152,9 @@ pub fn Store.ask(edit self, text: Str) -> Answer {
 
   // What's recorded is the selection that the gate allowed.
   claim before Journal.append(_, _, entries) {
-    any Gate.decide(_, decided) returned :allowed(_) { entries == [encode_release(text, decided)] }
+    any Gate.decide(_, decided) returned :allowed(_) {
+      entries == [releases.encode_release(text, decided)]
+    }
   }
 
   // The answer is a refusal exactly when the gate's is, and then no amount has been added up.
@@ -223,7 +195,7 @@ pub fn Store.ask(edit self, text: Str) -> Answer {
     }
     :repeat(_) => @journal.confirm(turn)
     :allowed(next) => {
-      @journal.append(edit turn, [encode_release(text, selection)])
+      @journal.append(edit turn, [releases.encode_release(text, selection)])
       @gate = next
     }
   }
@@ -236,24 +208,6 @@ pub fn Store.lay_out(self, layout: tables.Layout) -> Table {
   Table.new(layout, @returns.attributes)
 }
 
-// Whether each entry gives back the records of the line at one of these places, in order.
-spec fn are_entries_for(entries: [List<u8>], wanted: Table, places: [Size]) -> Bool {
-  entries.size == places.size and every at, entry in entries {
-    entry.size <= Size.max_items()
-      and wanted.lines.get(places[at]) is some(line)
-      and selection_in(entry, line.selection.record_count) == line.selection
-  }
-}
-
-fn encode_lines(wanted: Table, places: [Size]) -> List<List<u8>> {
-  claim are_entries_for(result, wanted, places)
-
-  places.map(at => {
-    line = wanted.lines[at]
-    encode_release(wanted.layout.query_for(line), line.selection)
-  })
-}
-
 proof fn plan_is_recorded(
   start: Groups,
   earlier: [List<u8>],
@@ -261,9 +215,9 @@ proof fn plan_is_recorded(
   wanted: Table,
   added: [List<u8>],
 ) {
-  require are_sums_of(start, earlier), planned.adds_to(start, wanted.lines)
-  require are_entries_for(added, wanted, planned.releases)
-  claim are_sums_of(planned.gate.groups, earlier + added)
+  require releases.are_sums_of(start, earlier), planned.adds_to(start, wanted.lines)
+  require releases.are_entries_for(added, wanted, planned.releases)
+  claim releases.are_sums_of(planned.gate.groups, earlier + added)
 }
 
 // Releases a table's lines in one turn. Returns each one's total, or none if it's withheld.
@@ -283,7 +237,9 @@ pub fn Store.publish(edit self, wanted: Table, least: Int) -> List<Total?> {
   // What's recorded is the lines that the plan releases, all in one write.
   claim Journal.append.calls.size <= 1
   claim before Journal.append(_, _, entries) {
-    any Plan.new(_, _, _) returned planned { are_entries_for(entries, wanted, planned.releases) }
+    any Plan.new(_, _, _) returned planned {
+      releases.are_entries_for(entries, wanted, planned.releases)
+    }
   }
 
   // No release is forgotten and no return changes, even if this fails.
@@ -348,7 +304,7 @@ pub fn Store.publish(edit self, wanted: Table, least: Int) -> List<Total?> {
       plan.fewer_sums_are_safer(start, written, planned.gate.groups, wanted.lines, least)
     }
 
-    added = encode_lines(wanted, planned.releases)
+    added = releases.encode_lines(wanted, planned.releases)
     proof plan_is_recorded(start, @journal.entries, planned, wanted, added)
     @journal.append(edit turn, added)
   }
