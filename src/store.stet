@@ -1,70 +1,37 @@
 // The storage engine. A store is a folder that holds the returns, which never change, a journal of
 // the sums that have been released, and a checkpoint that saves work when the store is opened.
-import bytes { Bytes }
 import file_trees
 import io
 import system
 import ./amounts { Amounts, Total }
-import ./elimination { Basis }
+import ./checkpoint { Checkpoint }
 import ./evidence { reveals_a_record }
 import ./gate { Gate }
 import ./groups { Groups }
-import ./journal { Damaged, Journal, Mark, Turn }
+import ./journal { Damaged, Journal, Turn }
 import ./plan { Plan, exposes_small_line }
 import ./query
+import ./releases {
+  Release, are_entries_for, are_sums_of, decode_release, encode_lines, encode_release, selection_in,
+}
 import ./returns { Returns }
 import ./sealed
 import ./tables { Table }
-import ./releases
 
-// The elimination of the releases before `mark`. It's only a cache: what has been released always
-// comes from the journal. It names groups by number, so it can't outlive a change in how they're
-// numbered.
-data Checkpoint { mark: Mark, basis: Basis }
-Checkpoint is Bytes { is_saved = true }
+part proofs/store
 
 pub type Store { returns: Returns, journal: Journal, gate: Gate, checkpointed_releases: Size }
   // The gate knows of every release that this run has read or written, and of no other.
   claim @gate.groups.group_of.size == @returns.attributes.record_count
-  claim releases.are_sums_of(@gate.groups, @journal.entries)
+  claim are_sums_of(@gate.groups, @journal.entries)
 
 pub type Answer = total(Total) | refused
-
-// Makes the folder, whole or not at all.
-pub fn create(folder: Path, returns: Returns) {
-  // It only writes by a call that fails if the folder exists, so a history is never replaced.
-  claim before file_trees.save_tree_with(_, chosen, _) { not chosen.replace_target }
-  claim never uses files except [file_trees.save_tree_with, file_trees.TreeWriter.add_file]
-
-  contents = sealed.encode(returns)
-  seed = sealed.checksum(contents) else panic("a sealed value ends with its checksum")
-  files = journal.first_files(seed) + [("returns", contents)]
-
-  options = system.TreeOptions { max_total_bytes: system.no_limit }
-  file_trees.save_tree_with(folder, options, (edit tree) => {
-    for (name, data) in files { tree.add_file(name, add => add(data)) }
-  })
-}
-
-// Returns a store's returns, and its journal with nothing read yet.
-fn open_files(take folder: io.Folder) -> (Returns, Journal) {
-  contents = folder.read("returns")
-  seed = sealed.checksum(contents) else fail Damaged { file: "returns" }
-  returns = sealed.decode<Returns>(contents) else fail Damaged { file: "returns" }
-  (returns, Journal.new(folder, seed))
-}
-
-// Visits each release, oldest first.
-pub fn each_release<E>(take folder: io.Folder, visit: fn(releases.Release) fails E) {
-  (_, log) = open_files(folder)
-  log.list_rest(entry => visit(releases.decode_release(entry)))
-}
 
 pub fn Store.open(take folder: io.Folder) -> Store {
   claim if succeeds { result.journal.folder.name == old folder.name }
 
   var (returns, log) = open_files(folder)
-  checkpoint = read_checkpoint(log.folder)
+  checkpoint = Checkpoint.load(log.folder)
 
   var gate = Gate.new(returns.attributes.record_count), checkpoint_fits = false
   log.read_on((entry, mark) => {
@@ -77,41 +44,23 @@ pub fn Store.open(take folder: io.Folder) -> Store {
   Store { returns, journal: log, gate, checkpointed_releases }
 }
 
-// Returns none if it's missing or unreadable, or damaged as it may be after a power cut.
-fn read_checkpoint(folder: io.Folder) -> Checkpoint? {
-  // Nothing that's wrong with a cache keeps the store from opening.
-  claim succeeds
-
-  contents = folder.read("checkpoint") catch io.Error(_) { return none }
-  sealed.decode<Checkpoint>(contents)
-}
-
-// Saves this run's elimination, if it got further than the checkpoint that it started from.
-pub fn Store.save_checkpoint(edit self) {
-  // It writes no other file.
-  claim before io.Folder.save(folder, name, _, _, _) {
-    folder.name == old @journal.folder.name and name == "checkpoint"
-  }
-
-  claim never uses files except [io.Folder.save]
-
-  if @gate.basis.release_count == @checkpointed_releases { return }
-
-  checkpoint = Checkpoint { mark: @journal.end, basis: @gate.basis }
-  @journal.folder.save("checkpoint", sealed.encode(checkpoint), durable: false)
-  @checkpointed_releases = @gate.basis.release_count
+// Returns a store's returns, and its journal with nothing read yet.
+fn open_files(take folder: io.Folder) -> (Returns, Journal) {
+  contents = folder.read("returns")
+  seed = sealed.checksum(contents) else fail Damaged { file: "returns" }
+  returns = sealed.decode<Returns>(contents) else fail Damaged { file: "returns" }
+  (returns, Journal.new(folder, seed))
 }
 
 fn replay(edit gate: Gate, entry: [u8]) {
   // The gate gains the sum that the entry names, and loses none. No entry is passed over.
-  claim if releases.selection_in(entry, old gate.groups.group_of.size) is some(selection) {
+  claim if selection_in(entry, old gate.groups.group_of.size) is some(selection) {
     succeeds and gate.groups.follows(old gate.groups, selection)
   } else {
     fails and gate.groups == old gate.groups
   }
 
-  selection = releases.selection_in(entry, gate.groups.group_of.size)
-    else fail Damaged { file: "log" }
+  selection = selection_in(entry, gate.groups.group_of.size) else fail Damaged { file: "log" }
   gate.recall(selection)
 }
 
@@ -152,9 +101,7 @@ pub fn Store.ask(edit self, text: Str) -> Answer {
 
   // What's recorded is the selection that the gate allowed.
   claim before Journal.append(_, _, entries) {
-    any Gate.decide(_, decided) returned :allowed(_) {
-      entries == [releases.encode_release(text, decided)]
-    }
+    any Gate.decide(_, decided) returned :allowed(_) { entries == [encode_release(text, decided)] }
   }
 
   // The answer is a refusal exactly when the gate's is, and then no amount has been added up.
@@ -195,7 +142,7 @@ pub fn Store.ask(edit self, text: Str) -> Answer {
     }
     :repeat(_) => @journal.confirm(turn)
     :allowed(next) => {
-      @journal.append(edit turn, [releases.encode_release(text, selection)])
+      @journal.append(edit turn, [encode_release(text, selection)])
       @gate = next
     }
   }
@@ -206,18 +153,6 @@ pub fn Store.ask(edit self, text: Str) -> Answer {
 
 pub fn Store.lay_out(self, layout: tables.Layout) -> Table {
   Table.new(layout, @returns.attributes)
-}
-
-proof fn plan_is_recorded(
-  start: Groups,
-  earlier: [List<u8>],
-  planned: Plan,
-  wanted: Table,
-  added: [List<u8>],
-) {
-  require releases.are_sums_of(start, earlier), planned.adds_to(start, wanted.lines)
-  require releases.are_entries_for(added, wanted, planned.releases)
-  claim releases.are_sums_of(planned.gate.groups, earlier + added)
 }
 
 // Releases a table's lines in one turn. Returns each one's total, or none if it's withheld.
@@ -237,9 +172,7 @@ pub fn Store.publish(edit self, wanted: Table, least: Int) -> List<Total?> {
   // What's recorded is the lines that the plan releases, all in one write.
   claim Journal.append.calls.size <= 1
   claim before Journal.append(_, _, entries) {
-    any Plan.new(_, _, _) returned planned {
-      releases.are_entries_for(entries, wanted, planned.releases)
-    }
+    any Plan.new(_, _, _) returned planned { are_entries_for(entries, wanted, planned.releases) }
   }
 
   // No release is forgotten and no return changes, even if this fails.
@@ -304,7 +237,7 @@ pub fn Store.publish(edit self, wanted: Table, least: Int) -> List<Total?> {
       plan.fewer_sums_are_safer(start, written, planned.gate.groups, wanted.lines, least)
     }
 
-    added = releases.encode_lines(wanted, planned.releases)
+    added = encode_lines(wanted, planned.releases)
     proof plan_is_recorded(start, @journal.entries, planned, wanted, added)
     @journal.append(edit turn, added)
   }
@@ -330,4 +263,41 @@ pub fn Store.preview(edit self, wanted: Table, least: Int) -> List<Bool> {
   turn = @take_turn()
   @journal.end_turn(turn)
   Plan.new(@gate, wanted.lines, least).is_shown
+}
+
+// Saves this run's elimination, if it got further than the checkpoint that it started from.
+pub fn Store.save_checkpoint(edit self) {
+  // It writes no other file.
+  claim before io.Folder.save(folder, name, _, _, _) {
+    folder.name == old @journal.folder.name and name == "checkpoint"
+  }
+
+  claim never uses files except [io.Folder.save]
+
+  if @gate.basis.release_count == @checkpointed_releases { return }
+
+  Checkpoint { mark: @journal.end, basis: @gate.basis }.save(@journal.folder)
+  @checkpointed_releases = @gate.basis.release_count
+}
+
+// Visits each release, oldest first.
+pub fn each_release<E>(take folder: io.Folder, visit: fn(Release) fails E) {
+  (_, log) = open_files(folder)
+  log.list_rest(entry => visit(decode_release(entry)))
+}
+
+// Makes the folder, whole or not at all.
+pub fn create(folder: Path, returns: Returns) {
+  // It only writes by a call that fails if the folder exists, so a history is never replaced.
+  claim before file_trees.save_tree_with(_, chosen, _) { not chosen.replace_target }
+  claim never uses files except [file_trees.save_tree_with, file_trees.TreeWriter.add_file]
+
+  contents = sealed.encode(returns)
+  seed = sealed.checksum(contents) else panic("a sealed value ends with its checksum")
+  files = journal.first_files(seed) + [("returns", contents)]
+
+  options = system.TreeOptions { max_total_bytes: system.no_limit }
+  file_trees.save_tree_with(folder, options, (edit tree) => {
+    for (name, data) in files { tree.add_file(name, add => add(data)) }
+  })
 }
