@@ -36,18 +36,6 @@ pub spec fn Groups.has_sum_of(self, selection: Selection) -> Bool {
   any release in 0..@release_count { @is_sum_of(release, selection) }
 }
 
-// Whether these are the equations of `earlier`, followed by one for the sum of `selection`.
-pub spec fn Groups.follows(self, earlier: Groups, selection: Selection) -> Bool {
-  @group_of.size == earlier.group_of.size
-    and @release_count == earlier.release_count + 1
-    and @is_sum_of(earlier.release_count, selection)
-    and every release in 0..earlier.release_count {
-      every record in 0..@group_of.size {
-        @coefficient(release, record) == earlier.coefficient(release, record)
-      }
-    }
-}
-
 // Whether these are the equations of `earlier`, followed by any number of others.
 pub spec fn Groups.starts_with(self, earlier: Groups) -> Bool {
   @group_of.size == earlier.group_of.size
@@ -57,6 +45,18 @@ pub spec fn Groups.starts_with(self, earlier: Groups) -> Bool {
         @coefficient(release, record) == earlier.coefficient(release, record)
       }
     }
+}
+
+// Whether these are the equations of `earlier`, followed by one for the sum of `selection`.
+pub spec fn Groups.follows(self, earlier: Groups, selection: Selection) -> Bool {
+  @starts_with(earlier)
+    and @release_count == earlier.release_count + 1
+    and @is_sum_of(earlier.release_count, selection)
+}
+
+// Whether both have the same equations, however their groups are numbered.
+pub spec fn Groups.has_same_sums(self, other: Groups) -> Bool {
+  @starts_with(other) and @release_count == other.release_count
 }
 
 // Whether these groups have each selected record once, and no other record.
@@ -75,17 +75,6 @@ pub spec fn Groups.is_split_by(self, selection: Selection) -> Bool {
         and not selection.records.has(outside)
     }
   }
-}
-
-// Whether both have the same equations, however their groups are numbered.
-pub spec fn Groups.has_same_sums(self, other: Groups) -> Bool {
-  @group_of.size == other.group_of.size
-    and @release_count == other.release_count
-    and every release in 0..@release_count {
-      every record in 0..@group_of.size {
-        @coefficient(release, record) == other.coefficient(release, record)
-      }
-    }
 }
 
 pub fn Groups.new(record_count: Size) -> Groups {

@@ -33,6 +33,31 @@ spec fn was_harmful(sum: Selection, start: Groups, end: Groups, lines: [Line], l
   }
 }
 
+// A shown line isn't small, and is in the history by the end.
+spec fn may_show(line: Line, end: Groups, least: Int) -> Bool {
+  line.selection.records.size >= least and end.has_sum_of(line.selection)
+}
+
+// A line is withheld only if it's small, is one record, or would have given something away.
+spec fn may_withhold(line: Line, start: Groups, end: Groups, lines: [Line], least: Int) -> Bool {
+  line.selection.records.size < max(least, 2)
+    or was_harmful(line.selection, start, end, lines, least)
+}
+
+// Whether the plan only releases lines that it shows, and may show or withhold each line as it
+// does.
+spec fn Plan.is_justified(self, start: Groups, lines: [Line], least: Int) -> Bool {
+  @is_shown.size == lines.size
+    and (every at in @releases { at < lines.size and @is_shown[at] })
+    and every at, line in lines {
+      if @is_shown[at] {
+        may_show(line, @gate.groups, least)
+      } else {
+        may_withhold(line, start, @gate.groups, lines, least)
+      }
+    }
+}
+
 // Whether the plan's gate has the equations of `start`, and then just those of its releases.
 pub spec fn Plan.adds_to(self, start: Groups, lines: [Line]) -> Bool {
   @gate.groups.starts_with(start)
@@ -46,27 +71,11 @@ pub spec fn Plan.adds_to(self, start: Groups, lines: [Line]) -> Bool {
 
 // A line with fewer than `least` records is small.
 pub fn Plan.new(gate: Gate, lines: [Line], least: Int) -> Plan uses nothing {
-  claim result.is_shown.size == lines.size and result.adds_to(gate.groups, lines)
+  claim result.adds_to(gate.groups, lines) and result.is_justified(gate.groups, lines, least)
 
   // Its releases, with all the earlier ones, give away no record and no more small lines.
   claim result.releases.is_empty() or not reveals_a_record(result.gate.groups)
   claim not exposes_small_line(gate.groups, result.gate.groups, lines, least)
-
-  // It only releases lines that it shows. Those aren't small, and are all in the history by the
-  // end.
-  claim every at in result.releases { result.is_shown[at] }
-  claim every at, line in lines {
-    if result.is_shown[at] {
-      line.selection.records.size >= least and result.gate.groups.has_sum_of(line.selection)
-    }
-  }
-
-  // A line is withheld only if it's small, is one record, or would have given something away.
-  claim every at, line in lines {
-    result.is_shown[at]
-      or line.selection.records.size < max(least, 2)
-      or was_harmful(line.selection, gate.groups, result.gate.groups, lines, least)
-  }
 
   var start = copy gate
   secrets = find_secrets(edit start, lines, least)
@@ -81,17 +90,8 @@ pub fn Plan.new(gate: Gate, lines: [Line], least: Int) -> Plan uses nothing {
 // Shows each line unless there's evidence against it. With bad luck, it may show too many.
 fn Plan.draft(gate: Gate, lines: [Line], least: Int, secrets: [Selection]) -> Plan {
   proved require are_secrets(secrets, gate.groups, lines, least)
-  claim result.is_shown.size == lines.size and result.adds_to(gate.groups, lines)
+  claim result.adds_to(gate.groups, lines) and result.is_justified(gate.groups, lines, least)
   claim if result.releases.is_empty() { result.gate.groups == gate.groups }
-  claim every at in result.releases { result.is_shown[at] }
-  claim every at, line in lines {
-    if result.is_shown[at] {
-      line.selection.records.size >= least and result.gate.groups.has_sum_of(line.selection)
-    } else {
-      line.selection.records.size < max(least, 2)
-        or was_harmful(line.selection, gate.groups, result.gate.groups, lines, least)
-    }
-  }
 
   var plan = Plan { is_shown: List.filled(lines.size, false), releases: [], gate }
   var forecast = Forecast.new(gate.groups, gate.basis, secrets)
@@ -99,15 +99,11 @@ fn Plan.draft(gate: Gate, lines: [Line], least: Int, secrets: [Selection]) -> Pl
   for done, at in order {
     invariant plan.is_shown.size == lines.size and plan.adds_to(gate.groups, lines)
     invariant every each, line in lines {
-      if plan.is_shown[each] {
-        line.selection.records.size >= least and plan.gate.groups.has_sum_of(line.selection)
-      }
+      if plan.is_shown[each] { may_show(line, plan.gate.groups, least) }
     }
 
     invariant every each in order[..done] {
-      plan.is_shown[each]
-        or lines[each].selection.records.size < max(least, 2)
-        or was_harmful(lines[each].selection, gate.groups, plan.gate.groups, lines, least)
+      plan.is_shown[each] or may_withhold(lines[each], gate.groups, plan.gate.groups, lines, least)
     }
 
     selection = lines[at].selection
