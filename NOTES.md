@@ -53,8 +53,7 @@
 - `history` doesn't wait for a table, so it may list just the lines that have been recorded so far.
 
 ### The store
-- All researchers share one history, since they may share their answers. A second store of the same
-  returns knows nothing of the first one's releases.
+- All researchers share one history, since they may share their answers.
 - A release counts once it's whole in the log, even if a crash, a failing disk or a closed pipe keeps
   its total from anyone. `history` may list one that isn't synced yet and is then lost, but no total
   or refusal rests on such a release.

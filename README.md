@@ -40,13 +40,23 @@ The south's two mines are refused because subtracting them would leave the one i
 - The exit code is 0 for success, 1 if `sum` is refused, 2 for a mistake in a query, a table, the
   CSV or the command line, and 3 if the store or the output failed.
 
-Several commands may use a store at once. Its files hold the amounts unencrypted, and only their
-owner can read them, so give researchers the answers and not the folder. If the folder is moved, or
-another takes its name, a running command carries on with the one that it opened. If it's deleted,
-the command stops with 3 when it next needs a file.
+Several commands may use a store at once. If its folder is moved, or another takes its name, a
+running command carries on with the one that it opened. If it's deleted, the command stops with 3
+when it next needs a file.
 
-**Never restore a store from a backup.** It would forget every release since the backup was made,
-and could then be made to reveal a record. The program can't tell that this has happened.
+## Before you use real returns
+- **Never restore a store from a backup,** or even its `head` file alone. It could forget every
+  release since then, and be made to reveal a record. The program can't tell that this has happened.
+- **Keep just one store of the same returns.** A second store, or a copy, knows nothing of what the
+  first goes on to release, so their answers together can reveal a record.
+- **Give researchers the answers, and not the folder.** Only its owner can read its files, but they
+  hold the amounts unencrypted.
+- **Check that the CSV is whole.** One that's cut short in its last amount is stored as it is, so
+  1530000.00 may become 1530.
+- **Check a query's spelling,** since a release can't be taken back. A value that no record has is
+  accepted in silence, so `region in (north, suoth)` releases the north alone.
+- **Single quotes aren't quotes in a query.** They're part of the value, so `region = 'north'`
+  selects nobody, and `region != 'north'` selects everybody.
 
 ## Publishing a table
 `table STORE COLUMN... [--where QUERY] [--least N] [--preview] [--rest]` releases a whole table, by
@@ -111,7 +121,8 @@ its own.
 | `head` | How far the log was synced, so that a lost release can't pass for one that a crash cut short |
 | `checkpoint` | The elimination so far. It only saves time, and is safe to delete |
 
-Times on one core:
+## How long it takes
+These times are on one core.
 
 | Records | Queries | Each, in a batch | One more `sum` afterward |
 |-:|-|-:|-:|
@@ -121,22 +132,29 @@ Times on one core:
 
 | Records | Table | Lines | Time |
 |-:|-|-:|-:|
-| 5,000 | Each of six by two columns, in turn (REVIEWS.md has them) | up to 800 | up to 0.3 s |
-| 5,000 | Then a seventh, by three columns | 818 | 1.3 s |
+| 5,000 | Each of a yearbook's six by two columns, in turn | up to 800 | up to 0.3 s |
+| 5,000 | Then its seventh, by three columns | 818 | 1.3 s |
 | 200,000 | By 30,000 postcodes, with or without `--least 5` | 30,000 | 1 s |
 | 100,000 | By three columns, with or without `--least 5` | 9,471 | 1 to 3 s |
 | 1,000,000 | By two columns, even if hundreds of lines are small | 800 | 0.3 s |
 | 1,000,000 | Then by three others | 800 | 4.5 s |
 
-After those seven tables, the checkpoint has 18 MB and one more sum takes 0.2 s. A checkpoint from an
-earlier version is replaced on first use, which takes under a second for that store.
+The yearbook's firms are spread at random over 12 regions, 60 industries, 8 sizes, 6 legal forms and
+10 ages. With `--least 3`, it crosses industry with each of the others, region with size and with
+age, and lastly region, size and form. test/speed.py makes it. Afterward, the checkpoint has 18 MB
+and one more sum takes 0.2 s.
 
-Other queries wait for a table to finish, and these can still be slow:
-- **A history with nearly as many independent sums as records.** Three more tables by three columns
-  on the 5,000 records take 3 s, 11 s and 25 s, and then one of 4,900 lines was stopped after 10
-  minutes. By then, the exact evidence against one line can take seconds.
-- **Tens of thousands of lines,** since each one looks at every group. A second table by postcode,
-  over half of the records, takes 21 s. A first one by 150,000 postcodes takes 17 s.
+These cases can be slow:
+- **A history with nearly as many independent sums as records slows every table.** After the
+  yearbook, three more tables by three columns take 3 s, 11 s and 25 s, and then one of 4,900 lines
+  was stopped after 10 minutes. By then, the exact evidence against one line can take seconds.
+- **Tens of thousands of lines take a while,** since each one looks at every group. A second table
+  by postcode, over half of the records, takes 21 s. A first one by 150,000 postcodes takes 17 s.
+- **`in` is much faster than a long chain of `or`.** On a million records, 5,000 firms take 0.1 s in
+  `in (…)`, and about 15 s when they're joined by `or`.
+- **Commands wait for each other.** A query waits for a whole table to finish, and a busy batch can
+  keep a sum waiting for hundreds of its queries. After 10 s the sum says that it's waiting for the
+  lock, though nothing is wrong.
 
 ## What's proved, and what's tested
 Here, to *give away* an amount or a total is to let it be worked out by adding, subtracting and
