@@ -1,11 +1,13 @@
 # totals
 
-A storage engine for confidential business returns, and a command that drives it. It releases the
-totals that researchers ask for, remembers each one, and refuses any that could be combined with
-the earlier ones to work out a single firm's amount.
+This program is for a statistics office that holds confidential business returns, and gives totals
+of them to researchers. Two harmless totals can expose one firm when they're subtracted. So it keeps
+the returns in a folder, called a store, and remembers each total that it has released. It refuses
+any new one that could be combined with the earlier ones to work out a single firm's amount.
 
 ## Running it
-`stet build -o tmp/totals` builds it. The firms in this example are invented.
+Run `stet build -o tmp/totals` in this folder to build it. These commands then make a store of twelve
+invented firms, and ask for some totals of their turnover.
 
     $ tmp/totals init tmp/office examples/returns.csv --amount turnover
     stored 12 records
@@ -81,7 +83,8 @@ The west has fewer than four records. The south is withheld too, or subtracting 
 - A line with fewer than `--least` records is small, and is always withheld. So is any line that
   would let a small one be worked out, unless that was possible before the table began.
   **This protects only this table's lines, and only from this table.** A later query or table may
-  still release one, as `sum tmp/press 'region = west'` would here.
+  still release one, as `sum tmp/press 'region = west'` would here. `--least` isn't remembered,
+  so asking for the same table without it may too.
 - `--preview` releases nothing, and prints the same table with `shown` in place of each total.
 - Nothing is printed until every release is on disk. A crash may leave some lines released, and
   asking again gives the same table if nothing else was released meanwhile.
@@ -100,6 +103,55 @@ The west has fewer than four records. The south is withheld too, or subtracting 
   one small line. Its count is always printed, and a preview says `withheld` too.
 - With `--rest`, no covered record may have the value `(rest)` in one of the table's columns.
 
+## What's proved, and what's only tested
+Here, to *give away* an amount or a total is to let it be worked out by adding, subtracting and
+scaling released totals. An office can rely on the following.
+
+**The released totals give away no record's amount, and no sum is refused needlessly.** This is
+checked for every new sum and every table, even one that fails partway, by checks that are proved
+right. The search for their evidence is only tested, but there's no answer until the evidence passes.
+A repeat isn't checked again, and it's proved that only a sum of the very same records counts as one.
+
+**A table protects its small lines.** It's proved never to show one. The same checks make sure that
+it gives away none that wasn't given away before, and that it withholds any other line only if that
+would give away a record or such a line. A footer's total is proved to follow from the shown lines,
+so it gives nothing more away. That it's withheld in just the right cases is only tested.
+
+**A refusal says nothing about the amounts.** It's proved that sums and tables are decided without
+the amounts, and that a sum's refusal depends only on which records are selected, now and earlier.
+It's only tested that the amounts stay out of the public columns, the messages, the exit codes and
+the history. Nothing checks whether the time that an answer takes depends on them.
+
+**Totals are exact.** It's proved that each is the sum of its records, with no rounding or overflow,
+that a table's cells add up to its grand total, and that a footer's total is the sum of the withheld
+cells. Reading the CSV and the options, finding the records of a query or a line, and printing the
+right digits on the right row are only tested.
+
+**A total is on disk before it's shown.** It's proved that a command waits for its turn, takes
+account of every release that the store's `head` file covers, and syncs its own releases before it
+adds up any amount. Nobody else's query comes between a table's lines.
+
+**A preview releases nothing.** It's proved to add up no amount, to add nothing to the history, and
+to be decided just as the real table is. That it prints what the real table then does is only tested,
+and so is getting the same table by asking again.
+
+**A command keeps to its own store.** It's proved that `init` never replaces a folder, and that any
+other command reaches files only through the one folder that it opened. That this stays the same
+folder when it's moved or replaced is only tested.
+
+There are three limits to all of this:
+- **It's only tested that no release is lost from one run to the next.** Each proof is about one run
+  of one command, and trusts that locks, syncs and renames do what they promise. The tests put `sum`,
+  `batch` and `table` through kills, power cuts, failing disks and races.
+- **It's only tested that a damaged store answers nothing, and damage beyond the `head` isn't
+  noticed.** That file says how much of the history is safely on disk. Damage after that point is
+  taken for a crash, and the releases from there on are forgotten.
+- **Nothing covers what a reader knows already.** A total of two firms is released, though either can
+  subtract its own amount. So is a total of 0, which shows every amount in it if none is negative.
+
+The whole program is also tested against two plain models, and on a million records. To check it all,
+run `stet prove --thorough` and then `stet test --thorough --scripts`.
+
 ## How it works
 Each released sum is an equation. Records that all releases have treated alike share a group
 (src/groups.stet), and elimination (src/elimination.stet) then finds one of two things: a combination
@@ -112,14 +164,17 @@ A table (src/tables.stet) is first decided on a copy of the gate (src/plan.stet)
 kinds of evidence for each small line's total. A quick guess (src/forecast.stet) picks out the lines
 to find evidence against, and all the others are then checked together. A preview stops there. A
 footer's total is the grand total less the shown cells (src/footer.stet), so it needs no release of
-its own.
+its own. src/printing.stet writes the result as CSV.
+
+An audit can start at `Store.open`, `Store.ask` and `Store.publish` in src/store.stet, which decide,
+record and then add up. The tests of the whole command are in src/scenes/, by subject.
 
 | The store's file | Holds |
 |-|-|
-| `returns` | The records, which never change |
-| `log` | Each release's query and records, with a running checksum |
+| `returns` | The records, which never change (src/returns.stet) |
+| `log` | Each release's query and records, with a running checksum (src/releases.stet, src/journal.stet) |
 | `head` | How far the log was synced, so that a lost release can't pass for one that a crash cut short |
-| `checkpoint` | The elimination so far. It only saves time, and is safe to delete |
+| `checkpoint` | The elimination so far. It only saves time, and is safe to delete (src/checkpoint.stet) |
 
 ## How long it takes
 These times are on one core.
@@ -155,77 +210,3 @@ These cases can be slow:
 - **Commands wait for each other.** A query waits for a whole table to finish, and a busy batch can
   keep a sum waiting for hundreds of its queries. After 10 s the sum says that it's waiting for the
   lock, though nothing is wrong.
-
-## What's proved, and what's tested
-Here, to *give away* an amount or a total is to let it be worked out by adding, subtracting and
-scaling released totals. **Nothing below covers what a reader knows already.** A firm can subtract
-its own amount from a total of two, and a total of 0 shows every amount in it if none is negative.
-
-**Each proof is about one run of one command,** and about the history that it has read. It trusts
-that locks, syncs and renames do what they promise. That no release is lost from one run to the next
-is only tested.
-
-**Checked on every query, by checks that are proved right.** The elimination itself is only tested.
-The program gives no answer until its evidence passes.
-- A new sum is released only if it and the earlier ones together give away no record. A repeat isn't
-  checked again.
-- A sum is refused only if it would give one away.
-- A table gives away no record, and no small line's total that wasn't given away before. That holds
-  even if it fails partway.
-- A table withholds a line only if it's small or is one record, or if releasing it would have given
-  away a record or such a total.
-
-**Proved about answers.**
-- Whether a sum is refused depends only on which records are selected, now and in earlier releases,
-  and they're selected by the public columns alone. A checkpoint can't change it.
-- A refused query adds up no amounts, and adds nothing to the log.
-- A query counts as a repeat if and only if exactly its records have been summed before.
-- A total is the exact sum of the selected records, and can't overflow. It's only added up once
-  those records have been allowed, and their release is on disk.
-- `sum` prints no total but the store's answer to its query, and a batch's reply to a valid line is
-  the store's answer to that line.
-- No public column has the confidential one's name.
-
-**Proved about tables.** These rules, and the two checked above, are about how the store answers for
-a given set of lines and a given `--least`. Getting those from the command line, and printing each
-answer on the right row, are only tested.
-- A table is decided without the amounts. It's decided and recorded with nobody else's query between
-  its lines, and nothing is printed until all of its releases are on disk.
-- It shows no small line's total. Each total that it shows is the exact sum of its line's records.
-- A preview adds up no amounts, and adds nothing to the log. It's decided just as the real table is.
-- A table's cells add up to its grand total.
-- If a footer has a total, it's the exact sum of the withheld cells. It follows from the totals that
-  the table shows, so it gives nothing more away.
-- A footer's count is right, if it's told correctly which lines were withheld. That's only tested.
-
-**Proved about the files.**
-- Before it decides anything, a run waits for the others to finish writing, and reads every release
-  in the log as far as the `head` says. Finding any beyond the `head` is only tested.
-- A run's decisions take account of exactly the releases that it has read or written, even after a
-  failure. Grouping records changes none of them.
-- A release's entry in the log gives back exactly the records that were summed.
-- Adding entries keeps all those that the run has read. The `head` moves to just after them only once
-  the log is synced, and is then synced itself. For a repeat, the same `head` is saved again.
-- No command writes a file except to make a store, to keep its `log` and `head`, or to save the
-  checkpoint. Making a store never replaces a folder.
-- Every command but `init` opens one folder, once, and reaches files only through it.
-
-**Only tested.**
-- That no release is lost from one run to the next. The tests put `sum`, `batch` and `table` through
-  kills, power cuts, failing disks and races, and give stores an older copy of each file.
-- That an open folder stays the same one when it's moved or replaced. The tests replace a store
-  before each of a command's file operations.
-- That an option's second value is rejected, and so is a line break in a CSV's name or value.
-- That the checksums notice damage, that a sound log passes them, and that an older `head` is moved
-  past every whole entry. **Damage beyond the `head` isn't noticed.** It's taken for a crash, and
-  the releases from there on are forgotten, so don't restore even the `head` alone.
-- That messages, exit codes and the history say nothing about the amounts. The tests compare stores
-  that differ only in those. Nothing checks whether the time that an answer takes depends on them.
-- Reading CSV and keeping its amounts out of the public columns, finding the records that a query
-  selects, writing a total in digits, and printing a batch's replies in order.
-- Finding a table's lines and their records, the order in which they're decided, their queries in
-  the history, and printing them as CSV.
-- That a footer's total is withheld just when it would give away a record or a small line, or show
-  a small line's total. Printing the footer, and that it changes neither the lines nor the history.
-- That a preview prints what the real table then does, and that asking again gives the same table.
-- The whole program, against two plain models, and on a million records.
