@@ -61,7 +61,8 @@
   that it has read decays with no change to the file's size or times, only later runs notice.
 - If the `head` is behind the log, as after a crash, the next query, table or preview brings it up
   to date. That needs room on the disk for a copy of the log.
-- A checkpoint that can't be read is made again. If it can't be saved, that's only a warning.
+- A checkpoint that can't be read, or is in an earlier format, is made again. If it can't be saved,
+  that's only a warning.
 - A store's folder may be reached through a link, but its files can't be links.
 - Putting back an older `log` and `head` together, or another store's files, counts as a restore,
   which the program can't notice.

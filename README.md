@@ -112,10 +112,11 @@ checked for every new sum and every table, even one that fails partway, by check
 right. The search for their evidence is only tested, but there's no answer until the evidence passes.
 A repeat isn't checked again, and it's proved that only a sum of the very same records counts as one.
 
-**A table protects its small lines.** It's proved never to show one. The same checks make sure that
-it gives away none that wasn't given away before, and that it withholds any other line only if that
-would give away a record or such a line. A footer's total is proved to follow from the shown lines,
-so it gives nothing more away. That it's withheld in just the right cases is only tested.
+**A table doesn't give away its own small lines,** though a later query may. It's proved never to
+show one. The same checks make sure that it gives away none that wasn't given away before, and that
+it withholds another line only if that's a single record, or would give away a record or such a line.
+A footer's total is proved to follow from the shown lines, so it gives nothing more away. That it's
+withheld in just the right cases is only tested.
 
 **A refusal says nothing about the amounts.** It's proved that sums and tables are decided without
 the amounts, and that a sum's refusal depends only on which records are selected, now and earlier.
@@ -127,9 +128,10 @@ that a table's cells add up to its grand total, and that a footer's total is the
 cells. Reading the CSV and the options, finding the records of a query or a line, and printing the
 right digits on the right row are only tested.
 
-**A total is on disk before it's shown.** It's proved that a command waits for its turn, takes
-account of every release that the store's `head` file covers, and syncs its own releases before it
-adds up any amount. Nobody else's query comes between a table's lines.
+**A release is on disk before its total is shown.** It's proved that a command decides nothing until
+it has waited for its turn, and read every release that the store's `head` file says is safely on
+disk. It then syncs its own releases before it adds up any amount, and nobody else's query comes
+between a table's lines. Finding the releases that a crash left beyond the `head` is only tested.
 
 **A preview releases nothing.** It's proved to add up no amount, to add nothing to the history, and
 to be decided just as the real table is. That it prints what the real table then does is only tested,
@@ -144,8 +146,7 @@ There are three limits to all of this:
   of one command, and trusts that locks, syncs and renames do what they promise. The tests put `sum`,
   `batch` and `table` through kills, power cuts, failing disks and races.
 - **It's only tested that a damaged store answers nothing, and damage beyond the `head` isn't
-  noticed.** That file says how much of the history is safely on disk. Damage after that point is
-  taken for a crash, and the releases from there on are forgotten.
+  noticed.** That's taken for a crash, and the releases from there on are forgotten.
 - **Nothing covers what a reader knows already.** A total of two firms is released, though either can
   subtract its own amount. So is a total of 0, which shows every amount in it if none is negative.
 
